@@ -1,0 +1,14 @@
+# Notes
+
+## Open questions
+- **What does it take for a delay to "catch" an item?** Here, the item trails the greatest earlier timestamp by no more than the delay, as with a watermark. Arrival times aren't given, so the delay is in the stream's own time and not the wall clock's.
+- **Is the share taken of all items, or just of the late ones?** Of all of them, since SPEC.md says "observed items".
+- **Should one timestamp far in the future be set aside?** It isn't. SPEC.md measures against the greatest timestamp so far, so every item after it is late. Each late example names the item that it trails, which shows the culprit.
+
+## Rules that must always hold
+1. The delay that I'm recommended would really have caught the share of my items that I asked for.
+2. I'm never told to wait longer than that takes.
+3. Equal keys never count as disorder, and my sorted stream needs no delay and no buffer.
+4. A displacement that's called exact is the true one. One that reaches beyond the window is called a lower bound, and is never more than the true one.
+5. A buffer capacity that's called exact is the smallest that would have put my share of items in order. Otherwise no smaller one would have.
+6. The worst examples are really my worst items.
