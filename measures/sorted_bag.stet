@@ -1,0 +1,59 @@
+// A bag of keys that can say how many of them are above a given key.
+//
+// The keys are kept in order, in short chunks. So a change only moves the keys of a chunk or two,
+// and a count takes the later chunks by their sizes.
+
+pub type ChunkLimit = Size where it >= 2
+
+pub type SortedBag<K: Ordered + Copy + Owned> { chunk_limit: ChunkLimit, chunks: List<List<K>> }
+
+pub fn SortedBag.new(chunk_limit: ChunkLimit = 1024) -> SortedBag<K> {
+  SortedBag { chunk_limit, chunks: [] }
+}
+
+pub fn SortedBag.count_above(self, key: K) -> Int {
+  at = @chunks.partition_point(chunk => chunk[chunk.size - 1] <= key)
+  if at == @chunks.size { return 0 }
+  @chunks[at..].sum(chunk => chunk.size) - @chunks[at].partition_point(held => held <= key)
+}
+
+pub fn SortedBag.add(edit self, key: K) {
+  if @chunks.is_empty() {
+    @chunks.push([key])
+    return
+  }
+
+  // A key that's above them all goes in the last chunk.
+  at = min(first_chunk_reaching(@chunks, key), @chunks.size - 1)
+  place = @chunks[at].partition_point(held => held <= key)
+  @chunks[at].insert(place, key)
+  if @chunks[at].size > @chunk_limit { split(edit @chunks, at) }
+}
+
+// Removes one copy of a key, which has to be in the bag.
+pub fn SortedBag.remove(edit self, key: K) {
+  at = first_chunk_reaching(@chunks, key)
+  place = @chunks[at].partition_point(held => held < key)
+  if @chunks[at].remove(place) != key { panic("only a key that's in the bag is removed") }
+
+  if @chunks[at].is_empty() {
+    _ = @chunks.remove(at)
+  } else if at + 1 < @chunks.size and @chunks[at].size + @chunks[at + 1].size <= @chunk_limit / 2 {
+    // Otherwise a long stream could leave many tiny chunks behind, which would slow every count.
+    join(edit @chunks, at)
+  }
+}
+
+fn first_chunk_reaching<K: Ordered>(chunks: [List<K>], key: K) -> Int {
+  chunks.partition_point(chunk => chunk[chunk.size - 1] < key)
+}
+
+fn split<K: Owned>(edit chunks: List<List<K>>, at: Int) {
+  upper = chunks[at].split_off(chunks[at].size / 2)
+  chunks.insert(at + 1, upper)
+}
+
+fn join<K: Owned>(edit chunks: List<List<K>>, at: Int) {
+  upper = chunks.remove(at + 1)
+  chunks[at].append(upper)
+}
