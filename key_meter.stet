@@ -1,8 +1,26 @@
 // Measures the disorder of a stream whose keys can only be compared.
+import ./measures/count { Count }
 import ./measures/runs { Runs }
+import ./measures/window { Window }
 
-// What a stream has looked like so far.
-pub data Profile { items: Int, runs: Runs }
+pub const default_window = 10_000
+
+// What a stream has looked like so far. An item's displacement is the number of earlier items that
+// have a greater key.
+pub data Profile {
+  items: Int = 0,
+  runs: Runs = Runs {},
+
+  // The items whose displacement isn't 0. This is exact, whatever the window.
+  out_of_order: Int = 0,
+
+  // The items whose displacement is only known as a lower bound.
+  beyond_window: Int = 0,
+  greatest_displacement: Count = :exactly(0),
+
+  // The pairs of items that are in the wrong order, which is the sum of the displacements.
+  inversions: Count = :exactly(0),
+}
 
 // A key that isn't equal to itself, such as a NaN, has no place in any order.
 pub data UnorderedKey {}
@@ -12,20 +30,40 @@ UnorderedKey is Shown {
 }
 
 pub type KeyMeter<K: Ordered + Copy + Owned> {
-  pub readonly items: Int = 0,
+  pub readonly profile: Profile = Profile {},
   previous: K? = none,
-  runs: Runs = Runs {},
+  window: Window<K>,
 }
 
-pub fn KeyMeter.new() -> KeyMeter<K> { KeyMeter {} }
+// The meter remembers the last `window` keys.
+pub fn KeyMeter.new(window: Size = default_window) -> KeyMeter<K> {
+  KeyMeter { window: Window.new(window) }
+}
 
-// Records the stream's next item. A key that's refused changes nothing.
-pub fn KeyMeter.add(edit self, key: K) fails UnorderedKey {
+// Records the stream's next item, and returns its displacement. A key that's refused changes
+// nothing.
+pub fn KeyMeter.add(edit self, key: K) -> ignorable Count fails UnorderedKey {
   if key != key { fail UnorderedKey {} }
 
-  runs.record(edit @runs, runs.step_to(key, @previous))
+  displacement = @window.displacement(key)
+  @profile.record(runs.step_to(key, @previous), displacement)
+  @window.add(key)
   @previous = key
-  @items += 1
+  displacement
 }
 
-pub fn KeyMeter.profile(self) -> Profile { Profile { items: @items, runs: @runs } }
+fn Profile.record(edit self, step: runs.Step, displacement: Count) {
+  @items += 1
+  runs.record(edit @runs, step)
+  if displacement.lower_bound() > 0 { @out_of_order += 1 }
+  if displacement is :at_least(_) { @beyond_window += 1 }
+  @inversions = @inversions.plus(displacement)
+
+  // Even a small lower bound may stand for the greatest displacement of all.
+  greatest = max(@greatest_displacement.lower_bound(), displacement.lower_bound())
+  @greatest_displacement = if @beyond_window == 0 {
+    :exactly(greatest)
+  } else {
+    :at_least(greatest)
+  }
+}

@@ -3,6 +3,7 @@
 
 // With so few keys, generated streams are full of ties.
 pub type SmallKey = Int where -4 <= it <= 4
+pub type SmallSize = Int where 0 <= it <= 6
 
 // Cuts a stream wherever two neighbors aren't joined, and returns the lengths of the pieces.
 pub fn run_lengths(keys: [Int], are_joined: fn(Int, Int) -> Bool) -> List<Int> {
@@ -16,4 +17,13 @@ pub fn run_lengths(keys: [Int], are_joined: fn(Int, Int) -> Bool) -> List<Int> {
   }
 
   lengths
+}
+
+pub fn displacements(keys: [Int]) -> List<Int> {
+  List.filled_by(keys.size, at => keys[..at].count(earlier => earlier > keys[at]))
+}
+
+// Whether an item should have come before one that's more than `window` places back.
+pub fn reaches_beyond(keys: [Int], at: Int, window: Int) -> Bool {
+  keys[..max(at - window, 0)].any(earlier => earlier > keys[at])
 }
