@@ -5,12 +5,15 @@ pub module
 import ./key_meter
 import ./measures/count
 import ./measures/runs
+import ./measures/share
 
 pub type KeyMeter<K: Ordered + Copy + Owned> = key_meter.KeyMeter<K>
 pub type Profile = key_meter.Profile
 pub type UnorderedKey = key_meter.UnorderedKey
 
 pub type Count = count.Count
+pub type Fraction = share.Fraction
 pub type Order = runs.Order
 pub type RunCounts = runs.RunCounts
 pub type Runs = runs.Runs
+pub type Share = share.Share

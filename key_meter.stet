@@ -1,6 +1,8 @@
 // Measures the disorder of a stream whose keys can only be compared.
 import ./measures/count { Count }
 import ./measures/runs { Runs }
+import ./measures/share { Share, items_in }
+import ./measures/tally { Tally }
 import ./measures/window { Window }
 
 pub const default_window = 10_000
@@ -33,6 +35,10 @@ pub type KeyMeter<K: Ordered + Copy + Owned> {
   pub readonly profile: Profile = Profile {},
   previous: K? = none,
   window: Window<K>,
+
+  // The first has every item's displacement or its lower bound, and the second just the exact ones.
+  lower_bounds: Tally = Tally.new(),
+  exact_displacements: Tally = Tally.new(),
 }
 
 // The meter remembers the last `window` keys.
@@ -47,9 +53,24 @@ pub fn KeyMeter.add(edit self, key: K) -> ignorable Count fails UnorderedKey {
 
   displacement = @window.displacement(key)
   @profile.record(runs.step_to(key, @previous), displacement)
+  @lower_bounds.add(u64(displacement.lower_bound()))
+  if displacement is :exactly(number) { @exact_displacements.add(u64(number)) }
+
   @window.add(key)
   @previous = key
   displacement
+}
+
+// Returns the smallest capacity with which a buffer would have put this share of the items in
+// order. Such a buffer releases its smallest key whenever it holds more items than its capacity, so
+// it catches an item just when the item's displacement is no more than that.
+pub fn KeyMeter.capacity_for(self, share: Share) -> Count {
+  needed = items_in(share, @profile.items)
+  capacity = @lower_bounds.smallest_limit(needed)
+
+  // An item that reached beyond the window may have needed any capacity, so it can't be counted on.
+  is_enough = @exact_displacements.count_up_to(capacity) >= needed
+  if is_enough { :exactly(Int(capacity)) } else { :at_least(Int(capacity)) }
 }
 
 fn Profile.record(edit self, step: runs.Step, displacement: Count) {

@@ -4,6 +4,7 @@
 // With so few keys, generated streams are full of ties.
 pub type SmallKey = Int where -4 <= it <= 4
 pub type SmallSize = Int where 0 <= it <= 6
+pub type Percent = Int where 0 <= it <= 100
 
 // Cuts a stream wherever two neighbors aren't joined, and returns the lengths of the pieces.
 pub fn run_lengths(keys: [Int], are_joined: fn(Int, Int) -> Bool) -> List<Int> {
@@ -26,4 +27,21 @@ pub fn displacements(keys: [Int]) -> List<Int> {
 // Whether an item should have come before one that's more than `window` places back.
 pub fn reaches_beyond(keys: [Int], at: Int, window: Int) -> Bool {
   keys[..max(at - window, 0)].any(earlier => earlier > keys[at])
+}
+
+// Plays a stream through a real buffer, which releases its smallest key whenever it's over its
+// capacity. Returns how many items came out with no greater key before them.
+pub fn caught_by_capacity(keys: [Int], capacity: Int) -> Int {
+  var held = List<Int>(), released = List<Int>()
+  for key in keys {
+    held.push(key)
+    held.sort()
+    if held.size > capacity { released.push(held.remove(0)) }
+  }
+
+  displacements(released + held).count(displacement => displacement == 0)
+}
+
+pub fn is_enough(caught: Int, percent: Percent, total: Int) -> Bool {
+  caught * 100 >= percent * total
 }
