@@ -6,6 +6,12 @@ import ./key_meter
 import ./measures/count
 import ./measures/runs
 import ./measures/share
+import ./time_meter
+import ./timestamp
+
+pub type TimeMeter<T: Timestamp> = time_meter.TimeMeter<T>
+pub type Suggestion<T: Timestamp> = time_meter.Suggestion<T>
+pub trait Timestamp = timestamp.Timestamp
 
 pub type KeyMeter<K: Ordered + Copy + Owned> = key_meter.KeyMeter<K>
 pub type Profile = key_meter.Profile

@@ -32,7 +32,7 @@ UnorderedKey is Shown {
 }
 
 pub type KeyMeter<K: Ordered + Copy + Owned> {
-  pub readonly profile: Profile = Profile {},
+  totals: Profile = Profile {},
   previous: K? = none,
   window: Window<K>,
 
@@ -50,9 +50,13 @@ pub fn KeyMeter.new(window: Size = default_window) -> KeyMeter<K> {
 // nothing.
 pub fn KeyMeter.add(edit self, key: K) -> ignorable Count fails UnorderedKey {
   if key != key { fail UnorderedKey {} }
+  @add_ordered(key)
+}
 
+// This is `add`, for a key that can't be a NaN.
+internal fn KeyMeter.add_ordered(edit self, key: K) -> Count {
   displacement = @window.displacement(key)
-  @profile.record(runs.step_to(key, @previous), displacement)
+  @totals.record(runs.step_to(key, @previous), displacement)
   @lower_bounds.add(u64(displacement.lower_bound()))
   if displacement is :exactly(number) { @exact_displacements.add(u64(number)) }
 
@@ -61,11 +65,13 @@ pub fn KeyMeter.add(edit self, key: K) -> ignorable Count fails UnorderedKey {
   displacement
 }
 
+pub fn KeyMeter.profile(self) -> Profile { @totals }
+
 // Returns the smallest capacity with which a buffer would have put this share of the items in
 // order. Such a buffer releases its smallest key whenever it holds more items than its capacity, so
 // it catches an item just when the item's displacement is no more than that.
 pub fn KeyMeter.capacity_for(self, share: Share) -> Count {
-  needed = items_in(share, @profile.items)
+  needed = items_in(share, @totals.items)
   capacity = @lower_bounds.smallest_limit(needed)
 
   // An item that reached beyond the window may have needed any capacity, so it can't be counted on.

@@ -44,7 +44,7 @@ fn compare_with_model(keys: [Int], window: Size) {
     }
   }
 
-  profile = meter.profile
+  profile = meter.profile()
   expect profile.items == keys.size and profile.beyond_window == beyond
   expect profile.out_of_order == truth.count(displacement => displacement > 0)
   expect profile.greatest_displacement == count_of(bounds.max() else 0, beyond == 0)

@@ -45,3 +45,27 @@ pub fn caught_by_capacity(keys: [Int], capacity: Int) -> Int {
 pub fn is_enough(caught: Int, percent: Percent, total: Int) -> Bool {
   caught * 100 >= percent * total
 }
+
+pub fn latenesses(times: [Int]) -> List<u64> {
+  List.filled_by(times.size, at => {
+    var worst: i128 = 0
+    for earlier in times[..at] { worst = max(worst, i128(earlier) - times[at]) }
+    u64(worst)
+  })
+}
+
+// Plays a stream through a real buffer, whose watermark trails the greatest timestamp by the delay.
+// It drops an item that arrives behind the watermark, and releases those that the watermark has
+// reached. Returns the items in the order that they came out.
+pub fn released_with_delay(times: [Int], delay: u64) -> List<Int> {
+  var held = List<Int>(), released = List<Int>(), watermark = i128.min_value()
+  for time in times {
+    if time < watermark { continue }
+    watermark = max(watermark, i128(time) - delay)
+    held.push(time)
+    held.sort()
+    while held.size > 0 and held[0] <= watermark { released.push(held.remove(0)) }
+  }
+
+  released + held
+}

@@ -4,7 +4,7 @@ import ./model { SmallKey }
 fn runs_of(keys: [Int]) -> Runs {
   var meter = KeyMeter<Int>.new()
   for key in keys { meter.add(key) }
-  meter.profile.runs
+  meter.profile().runs
 }
 
 expect runs_of([]) == Runs {}
@@ -37,7 +37,7 @@ test "runs are those found by cutting up the whole stream" (stream: List<SmallKe
 test "a NaN is refused and changes nothing, even inside a key" {
   var meter = KeyMeter<(Int, F64)>.new()
   meter.add((1, 0.5))
-  before = meter.profile
+  before = meter.profile()
   expect meter.add((1, 0.0 / 0.0)) fails UnorderedKey {}
-  expect meter.profile == before
+  expect meter.profile() == before
 }

@@ -1,0 +1,32 @@
+// A key with a distance between its values, which is counted in whole ticks.
+pub trait Timestamp: Key + Ordered + Plain {
+  // The type of a lateness or a delay.
+  type Span: Addable + Ordered
+
+  // A greater timestamp has to have more ticks.
+  ticks(self) -> Int uses nothing
+
+  // The ticks are never more than the distance between two timestamps.
+  span_of(ticks: u64) -> Self.Span uses nothing
+
+  // The span is never negative.
+  ticks_in(span: Self.Span) -> u64 uses nothing
+}
+
+// An Int can be in any unit, or be a sequence number. Its spans are in the same unit.
+pub Int is Timestamp {
+  fn ticks(self) -> Int { self }
+  fn span_of(ticks: u64) -> u64 { ticks }
+  fn ticks_in(span: u64) -> u64 { span }
+}
+
+pub Moment is Timestamp {
+  fn ticks(self) -> Int { @micros() }
+
+  fn span_of(ticks: u64) -> Duration {
+    Duration.checked_from_micros(Int(ticks))
+      else panic("a Duration holds the time between any two Moments")
+  }
+
+  fn ticks_in(span: Duration) -> u64 { u64(span.micros()) }
+}
