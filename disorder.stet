@@ -11,10 +11,13 @@ import ./timestamp
 
 pub type TimeMeter<T: Timestamp> = time_meter.TimeMeter<T>
 pub type Suggestion<T: Timestamp> = time_meter.Suggestion<T>
+pub type Late<T: Timestamp> = time_meter.Late<T>
 pub trait Timestamp = timestamp.Timestamp
 
 pub type KeyMeter<K: Ordered + Copy + Owned> = key_meter.KeyMeter<K>
 pub type Profile = key_meter.Profile
+pub type Displaced<K> = key_meter.Displaced<K>
+pub type Item<K> = key_meter.Item<K>
 pub type UnorderedKey = key_meter.UnorderedKey
 
 pub type Count = count.Count

@@ -4,8 +4,10 @@ import ./measures/runs { Runs }
 import ./measures/share { Share, items_in }
 import ./measures/tally { Tally }
 import ./measures/window { Window }
+import ./measures/worst { Worst }
 
 pub const default_window = 10_000
+pub const default_examples = 5
 
 // What a stream has looked like so far. An item's displacement is the number of earlier items that
 // have a greater key.
@@ -24,6 +26,11 @@ pub data Profile {
   inversions: Count = :exactly(0),
 }
 
+// The stream's first item has position 0. The label is the one that the item was added with.
+pub data Item<K> { position: Int, key: K, label: Text = "" }
+
+pub data Displaced<K> { item: Item<K>, displacement: Count }
+
 // A key that isn't equal to itself, such as a NaN, has no place in any order.
 pub data UnorderedKey {}
 
@@ -35,29 +42,37 @@ pub type KeyMeter<K: Ordered + Copy + Owned> {
   totals: Profile = Profile {},
   previous: K? = none,
   window: Window<K>,
+  worst: Worst<Displaced<K>>,
 
   // The first has every item's displacement or its lower bound, and the second just the exact ones.
   lower_bounds: Tally = Tally.new(),
   exact_displacements: Tally = Tally.new(),
 }
 
-// The meter remembers the last `window` keys.
-pub fn KeyMeter.new(window: Size = default_window) -> KeyMeter<K> {
-  KeyMeter { window: Window.new(window) }
+// The meter remembers the last `window` keys, and up to `examples` of the worst items.
+pub fn KeyMeter.new(
+  window: Size = default_window,
+  examples: Size = default_examples,
+) -> KeyMeter<K> {
+  KeyMeter { window: Window.new(window), worst: Worst.new(examples) }
 }
 
 // Records the stream's next item, and returns its displacement. A key that's refused changes
-// nothing.
-pub fn KeyMeter.add(edit self, key: K) -> ignorable Count fails UnorderedKey {
+// nothing. The label, such as an id, lets you find the item again if it's among the worst.
+pub fn KeyMeter.add(edit self, key: K, label: Str = "") -> ignorable Count fails UnorderedKey {
   if key != key { fail UnorderedKey {} }
-  @add_ordered(key)
+  @add_ordered(key, label)
 }
 
 // This is `add`, for a key that can't be a NaN.
-internal fn KeyMeter.add_ordered(edit self, key: K) -> Count {
+internal fn KeyMeter.add_ordered(edit self, key: K, label: Str) -> Count {
   displacement = @window.displacement(key)
+  score = u64(displacement.lower_bound())
+  position = @totals.items
+  @worst.offer(score, () => Displaced { item: Item { position, key, label }, displacement })
+
   @totals.record(runs.step_to(key, @previous), displacement)
-  @lower_bounds.add(u64(displacement.lower_bound()))
+  @lower_bounds.add(score)
   if displacement is :exactly(number) { @exact_displacements.add(u64(number)) }
 
   @window.add(key)
@@ -66,6 +81,10 @@ internal fn KeyMeter.add_ordered(edit self, key: K) -> Count {
 }
 
 pub fn KeyMeter.profile(self) -> Profile { @totals }
+
+// Returns the most displaced items, worst first. One that reached beyond the window is ranked by
+// its lower bound.
+pub fn KeyMeter.most_displaced(self) -> List<Displaced<K>> { @worst.examples() }
 
 // Returns the smallest capacity with which a buffer would have put this share of the items in
 // order. Such a buffer releases its smallest key whenever it holds more items than its capacity, so

@@ -1,9 +1,10 @@
 // Measures a stream of timestamps: all that a KeyMeter does, and lateness too. An item's lateness
 // is how far it trails the greatest timestamp before it.
-import ./key_meter { KeyMeter, Profile, default_window }
+import ./key_meter { Displaced, Item, KeyMeter, Profile, default_examples, default_window }
 import ./measures/count { Count }
 import ./measures/lateness { Lateness }
 import ./measures/share { Share }
+import ./measures/worst { Worst }
 import ./timestamp { Timestamp }
 
 // Settings for two kinds of buffer. Each stands alone, so `capacity` isn't the number of items that
@@ -21,27 +22,65 @@ pub data Suggestion<T: Timestamp> {
   capacity: Count,
 }
 
-pub type TimeMeter<T: Timestamp> { keys: KeyMeter<T>, lateness: Lateness }
+// `behind` is the first item that had the timestamp which this one trails.
+pub data Late<T: Timestamp> { item: Item<T>, lateness: T.Span, behind: Item<T> }
 
-// Displacements are measured within the last `window` items, and lateness over the whole stream.
+pub type TimeMeter<T: Timestamp> {
+  keys: KeyMeter<T>,
+  lateness: Lateness,
+  worst: Worst<Late<T>>,
+
+  // The first item that had the greatest timestamp so far.
+  leader: Item<T>? = none,
+}
+
+// Displacements are measured within the last `window` items, and lateness over the whole stream. Up
+// to `examples` of the worst items are kept for each.
 //
 // The meter keeps a count for each distinct lateness. To save memory, give a `resolution` above 0.
 // It then keeps one for each multiple of that, and rounds delays up to one.
-pub fn TimeMeter.new(window: Size = default_window, resolution: T.Span = 0) -> TimeMeter<T> {
+pub fn TimeMeter.new(
+  window: Size = default_window,
+  examples: Size = default_examples,
+  resolution: T.Span = 0,
+) -> TimeMeter<T> {
   require resolution >= 0
 
   // Steps of one tick are exact.
   ticks_per_step = max(T.ticks_in(resolution), 1)
-  TimeMeter { keys: KeyMeter.new(window), lateness: Lateness.new(ticks_per_step) }
+  TimeMeter {
+    keys: KeyMeter.new(window, examples),
+    lateness: Lateness.new(ticks_per_step),
+    worst: Worst.new(examples),
+  }
 }
 
-// Records the stream's next item, and returns its lateness.
-pub fn TimeMeter.add(edit self, time: T) -> ignorable T.Span {
-  _ = @keys.add_ordered(time)
-  T.span_of(@lateness.add(time.ticks()))
+// Records the stream's next item, and returns its lateness. The label, such as an id, lets you
+// find the item again if it's among the worst.
+pub fn TimeMeter.add(edit self, time: T, label: Str = "") -> ignorable T.Span {
+  position = @profile().items
+  _ = @keys.add_ordered(time, label)
+  ticks = @lateness.add(time.ticks())
+  span = T.span_of(ticks)
+
+  if @leader is some(behind) and behind.key >= time {
+    @worst.offer(ticks, () => Late {
+      item: Item { position, key: time, label },
+      lateness: span,
+      behind,
+    })
+  } else {
+    @leader = Item { position, key: time, label }
+  }
+
+  span
 }
 
 pub fn TimeMeter.profile(self) -> Profile { @keys.profile() }
+
+// These two return the worst item first, and the earliest first among equals.
+pub fn TimeMeter.most_late(self) -> List<Late<T>> { @worst.examples() }
+pub fn TimeMeter.most_displaced(self) -> List<Displaced<T>> { @keys.most_displaced() }
 
 // Returns the smallest settings that would have caught this share of the items so far.
 pub fn TimeMeter.suggest(self, share: Share) -> Suggestion<T> {

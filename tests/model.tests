@@ -69,3 +69,9 @@ pub fn released_with_delay(times: [Int], delay: u64) -> List<Int> {
 
   released + held
 }
+
+// Returns the positions of the highest scores above 0, highest first, and earliest first if equal.
+pub fn worst_positions(scores: [u64], limit: Size) -> List<Int> {
+  positions = List.filled_by(scores.size, at => at).filter(at => scores[at] > 0)
+  copy positions.sorted_by(at => (-i128(scores[at]), at)).first_items(limit)
+}
