@@ -5,6 +5,7 @@ import ./measures/share { Share, items_in }
 import ./measures/tally { Tally }
 import ./measures/window { Window }
 import ./measures/worst { Worst }
+import ./report
 
 pub const default_window = 10_000
 pub const default_examples = 5
@@ -96,6 +97,11 @@ pub fn KeyMeter.capacity_for(self, share: Share) -> Count {
   // An item that reached beyond the window may have needed any capacity, so it can't be counted on.
   is_enough = @exact_displacements.count_up_to(capacity) >= needed
   if is_enough { :exactly(Int(capacity)) } else { :at_least(Int(capacity)) }
+}
+
+// Returns the profile, the worst items and the capacity for this share, as lines of text.
+pub fn KeyMeter.report<K: Ordered + Copy + Owned + Shown>(self, share: Share) -> Text {
+  report.of_keys(self, share)
 }
 
 fn Profile.record(edit self, step: runs.Step, displacement: Count) {

@@ -5,6 +5,7 @@ import ./measures/count { Count }
 import ./measures/lateness { Lateness }
 import ./measures/share { Share }
 import ./measures/worst { Worst }
+import ./report
 import ./timestamp { Timestamp }
 
 // Settings for two kinds of buffer. Each stands alone, so `capacity` isn't the number of items that
@@ -93,3 +94,6 @@ pub fn TimeMeter.suggest(self, share: Share) -> Suggestion<T> {
     capacity: @keys.capacity_for(share),
   }
 }
+
+// Returns the profile, the worst items and the settings for this share, as lines of text.
+pub fn TimeMeter.report(self, share: Share) -> Text { report.of_times(self, share) }

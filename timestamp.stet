@@ -1,7 +1,7 @@
 // A key with a distance between its values, which is counted in whole ticks.
-pub trait Timestamp: Key + Ordered + Plain {
+pub trait Timestamp: Key + Ordered + Plain + Shown {
   // The type of a lateness or a delay.
-  type Span: Addable + Ordered
+  type Span: Addable + Ordered + Shown
 
   // A greater timestamp has to have more ticks.
   ticks(self) -> Int uses nothing

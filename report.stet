@@ -1,0 +1,86 @@
+// Writes a meter's findings for a person to read.
+import printf
+import ./key_meter { Displaced, Item, KeyMeter, Profile }
+import ./measures/count { Count }
+import ./measures/runs { RunCounts }
+import ./measures/share { Share }
+import ./time_meter { Late, TimeMeter }
+import ./timestamp { Timestamp }
+
+const percentiles: List<Share> = [0.5, 0.9, 0.99, 1]
+
+pub fn of_keys<K: Ordered + Copy + Owned + Shown>(meter: KeyMeter<K>, share: Share) -> Text {
+  join_sections([
+    section("Profile", profile_lines(meter.profile())),
+    section("Most displaced", meter.most_displaced().map(displaced_line)),
+    section("To catch {percent(share)}", [capacity_line(meter.capacity_for(share))]),
+  ])
+}
+
+pub fn of_times<T: Timestamp>(meter: TimeMeter<T>, share: Share) -> Text {
+  spread = percentiles.map(part => "{percent(part)} within {meter.suggest(part).delay}")
+  suggestion = meter.suggest(share)
+  caught = "{suggestion.caught.with_commas()} of {suggestion.items.with_noun("item")}"
+  settings = [
+    "delay: {suggestion.delay}, which catches {caught}",
+    capacity_line(suggestion.capacity),
+  ]
+
+  join_sections([
+    section("Profile", profile_lines(meter.profile()) + ["lateness: {spread.join(", ")}"]),
+    section("Most late", meter.most_late().map(late_line)),
+    section("Most displaced", meter.most_displaced().map(displaced_line)),
+    section("To catch {percent(share)}, use either", settings),
+  ])
+}
+
+// A section with no lines is left out.
+fn section(title: Str, lines: [Text]) -> Text {
+  if lines.is_empty() { return "" }
+  "{title}:\n  {lines.join("\n  ")}"
+}
+
+fn join_sections(sections: [Text]) -> Text {
+  sections.filter(text => not text.is_empty()).join("\n")
+}
+
+fn profile_lines(profile: Profile) -> List<Text> {
+  [
+    "order: {profile.runs.order()}",
+    "out of order: {profile.out_of_order.with_commas()} of {profile.items.with_noun("item")}",
+    "rising runs: {describe_runs(profile.runs.rising)}",
+    "falling runs: {describe_runs(profile.runs.falling)}",
+    "inversions: {profile.inversions}",
+    "greatest displacement: {profile.greatest_displacement}",
+    "reached beyond the window: {profile.beyond_window.with_noun("item")}",
+  ]
+}
+
+fn describe_runs(runs: RunCounts) -> Text {
+  if runs.count == 0 { return "0" }
+  "{runs.count.with_commas()}, the longest of {runs.longest.with_noun("item")}"
+}
+
+fn late_line<T: Timestamp>(late: Late<T>) -> Text {
+  "{describe_item(late.item)} is {late.lateness} behind {describe_item(late.behind)}"
+}
+
+fn displaced_line<K: Shown>(displaced: Displaced<K>) -> Text {
+  "{describe_item(displaced.item)} belongs before {displaced.displacement} of the earlier items"
+}
+
+// Keys and labels come from the feed, and mustn't be able to add a line or control a terminal.
+fn describe_item<K: Shown>(item: Item<K>) -> Text {
+  name = if item.label.is_empty() { "{item.key}" } else { "{item.label}, {item.key}" }
+  "#{item.position} ({printf.replace_control_chars(name)})"
+}
+
+fn capacity_line(capacity: Count) -> Text {
+  match capacity {
+    :exactly(items) => "capacity: {items.with_noun("item")}"
+    :at_least(items) =>
+      "capacity: at least {items.with_noun("item")} (to be sure, use a larger window)"
+  }
+}
+
+fn percent(share: Share) -> Text { "{(share * 100).text().without_trailing_zeros()}%" }
