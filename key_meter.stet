@@ -49,6 +49,7 @@ pub type KeyMeter<K: Ordered + Copy + Owned> {
   lower_bounds: Tally = Tally.new(),
   exact_displacements: Tally = Tally.new(),
 }
+  claim @lower_bounds.values.size == @totals.items
 
 // The meter remembers the last `window` keys, and up to `examples` of the worst items.
 pub fn KeyMeter.new(

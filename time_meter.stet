@@ -2,8 +2,8 @@
 // is how far it trails the greatest timestamp before it.
 import ./key_meter { Displaced, Item, KeyMeter, Profile, default_examples, default_window }
 import ./measures/count { Count }
-import ./measures/lateness { Lateness }
-import ./measures/share { Share }
+import ./measures/lateness { Lateness, caught_by }
+import ./measures/share { Share, makes_up }
 import ./measures/worst { Worst }
 import ./report
 import ./timestamp { Timestamp }
@@ -46,6 +46,7 @@ pub fn TimeMeter.new(
   resolution: T.Span = 0,
 ) -> TimeMeter<T> {
   require resolution >= 0
+  claim result.ticks_seen().size == 0 and result.step() == max(T.ticks_in(resolution), 1)
 
   // Steps of one tick are exact.
   ticks_per_step = max(T.ticks_in(resolution), 1)
@@ -59,6 +60,8 @@ pub fn TimeMeter.new(
 // Records the stream's next item, and returns its lateness. The label, such as an id, lets you
 // find the item again if it's among the worst.
 pub fn TimeMeter.add(edit self, time: T, label: Str = "") -> ignorable T.Span {
+  claim @ticks_seen() == (old self).ticks_seen() + [time.ticks()] and @step() == (old self).step()
+
   position = @profile().items
   _ = @keys.add_ordered(time, label)
   ticks = @lateness.add(time.ticks())
@@ -85,6 +88,17 @@ pub fn TimeMeter.most_displaced(self) -> List<Displaced<T>> { @keys.most_displac
 
 // Returns the smallest settings that would have caught this share of the items so far.
 pub fn TimeMeter.suggest(self, share: Share) -> Suggestion<T> {
+  spec seen = @ticks_seen()
+
+  // The delay is enough, and no smaller multiple of the resolution is.
+  claim result.caught == caught_by(seen, T.ticks_in(result.delay))
+  claim makes_up(result.caught, share, seen.size)
+  claim every steps: u64 {
+    if steps * @step() < T.ticks_in(result.delay) {
+      not makes_up(caught_by(seen, steps * @step()), share, seen.size)
+    }
+  }
+
   delay = @lateness.delay_for(share)
   Suggestion {
     share,
@@ -97,3 +111,7 @@ pub fn TimeMeter.suggest(self, share: Share) -> Suggestion<T> {
 
 // Returns the profile, the worst items and the settings for this share, as lines of text.
 pub fn TimeMeter.report(self, share: Share) -> Text { report.of_times(self, share) }
+
+// The claims speak of every timestamp so far, and of the resolution, both in ticks.
+pub spec fn TimeMeter.ticks_seen(self) -> [Int] { @lateness.times }
+pub spec fn TimeMeter.step(self) -> Int { @lateness.resolution }

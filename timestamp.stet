@@ -8,6 +8,7 @@ pub trait Timestamp: Key + Ordered + Plain + Shown {
 
   // The ticks are never more than the distance between two timestamps.
   span_of(ticks: u64) -> Self.Span uses nothing
+    claim Self.ticks_in(result) == ticks
 
   // The span is never negative.
   ticks_in(span: Self.Span) -> u64 uses nothing

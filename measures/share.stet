@@ -10,8 +10,14 @@ const units_in_whole = 1_000_000_000
 // Returns the fewest items that make up at least this share of a total.
 pub fn items_in(share: Share, total: Int) -> Int {
   require total >= 0
+  claim 0 <= result <= total
+  claim every part: Int { (part >= result) == makes_up(part, share, total) }
 
   Int((i128(total) * share.units + units_in_whole - 1) / units_in_whole)
+}
+
+pub spec fn makes_up(part: Int, share: Share, total: Int) -> Bool {
+  part * Fraction(1).units >= total * share.units
 }
 
 expect items_in(0.07, 100) == 7

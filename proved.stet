@@ -1,0 +1,56 @@
+// Laws about whole streams, stated on functions that use the meters as a caller would. This file is
+// only here for its proofs.
+import ./measures/lateness { caught_by }
+import ./measures/share { Share, makes_up }
+import ./time_meter { Suggestion, TimeMeter }
+
+pub fn delay_for_ints(times: [Int], share: Share, window: Size) -> u64 {
+  claim makes_up(caught_by(times, result), share, times.size)
+  claim every shorter: u64 {
+    if shorter < result { not makes_up(caught_by(times, shorter), share, times.size) }
+  }
+
+  // These two don't rest on how catching is defined. Someone who asks for every item loses none,
+  // and nobody waits for a sorted stream, whatever ties it has.
+  claim if share == 1 { none_trails_by_more(times, result) }
+  claim if times.is_sorted() { result == 0 }
+
+  var meter = TimeMeter<Int>.new(window)
+  for at, time in times {
+    invariant meter.ticks_seen() == times[..at] and meter.step() == 1
+
+    meter.add(time)
+  }
+
+  delay = meter.suggest(share).delay
+  proof all_caught(times, delay)
+  proof all_caught(times, 0)
+  delay
+}
+
+// Nothing is lost in converting Moments and Durations, or in rounding to a resolution.
+pub fn delay_for_moments(times: [Moment], share: Share, resolution: Duration) -> Duration {
+  require resolution >= 0s
+  claim makes_up(caught_by(times.map(time => time.micros()), result.micros()), share, times.size)
+
+  var meter = TimeMeter<Moment>.new(resolution: resolution)
+  for at, time in times {
+    invariant meter.ticks_seen() == times[..at].map(earlier => earlier.micros())
+
+    meter.add(time)
+  }
+
+  meter.suggest(share).delay
+}
+
+spec fn none_trails_by_more(times: [Int], delay: Int) -> Bool {
+  every later in 0..times.size {
+    every earlier in 0..later { times[earlier] - times[later] <= delay }
+  }
+}
+
+proof fn all_caught(times: [Int], delay: Int) {
+  claim (caught_by(times, delay) == times.size) == none_trails_by_more(times, delay)
+
+  if times.size > 0 { all_caught(times[..times.size - 1], delay) }
+}
