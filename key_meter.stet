@@ -3,7 +3,7 @@ import ./measures/count { Count }
 import ./measures/runs { Runs }
 import ./measures/share { Share, items_in }
 import ./measures/tally { Tally }
-import ./measures/window { Window }
+import ./measures/window { Window, is_displacement }
 import ./measures/worst { Worst }
 import ./report
 
@@ -56,12 +56,24 @@ pub fn KeyMeter.new(
   window: Size = default_window,
   examples: Size = default_examples,
 ) -> KeyMeter<K> {
+  claim result.seen().size == 0 and result.window.capacity == window
+
   KeyMeter { window: Window.new(window), worst: Worst.new(examples) }
 }
 
 // Records the stream's next item, and returns its displacement. A key that's refused changes
 // nothing. The label, such as an id, lets you find the item again if it's among the worst.
 pub fn KeyMeter.add(edit self, key: K, label: Str = "") -> ignorable Count fails UnorderedKey {
+  spec earlier = (old self).seen()
+
+  claim fails == (key != key)
+  claim if fails { identical(self, old self) }
+  claim if succeeds {
+    @seen() == earlier + [key] and is_displacement(result, earlier, key, @window.capacity)
+  }
+
+  claim @window.capacity == old @window.capacity
+
   if key != key { fail UnorderedKey {} }
   @add_ordered(key, label)
 }
@@ -120,3 +132,6 @@ fn Profile.record(edit self, step: runs.Step, displacement: Count) {
     :at_least(greatest)
   }
 }
+
+// Every key so far, for the claims to speak of.
+pub spec fn KeyMeter.seen(self) -> [K] { @window.seen }

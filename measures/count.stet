@@ -21,3 +21,11 @@ pub fn Count.plus(self, other: Count) -> Count {
   total = @lower_bound() + other.lower_bound()
   if self is :exactly(_) and other is :exactly(_) { :exactly(total) } else { :at_least(total) }
 }
+
+// Whether this is a true statement about the actual number.
+pub spec fn Count.describes(self, actual: Int) -> Bool {
+  match self {
+    :exactly(number) => number == actual
+    :at_least(number) => 0 <= number <= actual
+  }
+}

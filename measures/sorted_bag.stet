@@ -6,18 +6,30 @@
 pub type ChunkLimit = Size where it >= 2
 
 pub type SortedBag<K: Ordered + Copy + Owned> { chunk_limit: ChunkLimit, chunks: List<List<K>> }
+  claim are_in_order(@chunks)
 
 pub fn SortedBag.new(chunk_limit: ChunkLimit = 1024) -> SortedBag<K> {
+  claim every probe: K { result.above(probe) == 0 }
+
   SortedBag { chunk_limit, chunks: [] }
 }
 
 pub fn SortedBag.count_above(self, key: K) -> Int {
+  claim result == @above(key)
+
   at = @chunks.partition_point(chunk => chunk[chunk.size - 1] <= key)
+  proof none_above(@chunks[..at], key)
   if at == @chunks.size { return 0 }
-  @chunks[at..].sum(chunk => chunk.size) - @chunks[at].partition_point(held => held <= key)
+
+  place = @chunks[at].partition_point(held => held <= key)
+  prove @chunks[at].count(held => held > key) == @chunks[at].size - place
+  proof all_above(@chunks[at + 1..], key)
+  @chunks[at].size - place + @chunks[at + 1..].sum(chunk => chunk.size)
 }
 
 pub fn SortedBag.add(edit self, key: K) {
+  claim every probe: K { @above(probe) == (old self).above(probe) + Int(key > probe) }
+
   if @chunks.is_empty() {
     @chunks.push([key])
     return
@@ -32,6 +44,8 @@ pub fn SortedBag.add(edit self, key: K) {
 
 // Removes one copy of a key, which has to be in the bag.
 pub fn SortedBag.remove(edit self, key: K) {
+  claim every probe: K { @above(probe) == (old self).above(probe) - Int(key > probe) }
+
   at = first_chunk_reaching(@chunks, key)
   place = @chunks[at].partition_point(held => held < key)
   if @chunks[at].remove(place) != key { panic("only a key that's in the bag is removed") }
@@ -56,4 +70,33 @@ fn split<K: Owned>(edit chunks: List<List<K>>, at: Int) {
 fn join<K: Owned>(edit chunks: List<List<K>>, at: Int) {
   upper = chunks.remove(at + 1)
   chunks[at].append(upper)
+}
+
+// The number of keys that are greater than the probe, found by looking at every one.
+pub spec fn SortedBag.above(self, probe: K) -> Int {
+  @chunks.sum(chunk => chunk.count(held => held > probe))
+}
+
+spec fn are_in_order<K: Ordered>(chunks: [List<K>]) -> Bool {
+  (every chunk in chunks { chunk.size > 0 and rises(chunk) }) and every later in 0..chunks.size {
+    every earlier in 0..later {
+      chunks[earlier][chunks[earlier].size - 1] <= chunks[later][0]
+    }
+  }
+}
+
+spec fn rises<K: Ordered>(chunk: [K]) -> Bool {
+  every later in 0..chunk.size {
+    every earlier in 0..=later { chunk[earlier] <= chunk[later] }
+  }
+}
+
+proof fn none_above<K: Ordered>(chunks: [List<K>], key: K) {
+  require every chunk in chunks { chunk.all(held => held <= key) }
+  claim chunks.sum(chunk => chunk.count(held => held > key)) == 0
+}
+
+proof fn all_above<K: Ordered>(chunks: [List<K>], key: K) {
+  require every chunk in chunks { chunk.all(held => held > key) }
+  claim chunks.sum(chunk => chunk.count(held => held > key)) == chunks.sum(chunk => chunk.size)
 }

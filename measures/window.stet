@@ -4,7 +4,7 @@ import ./count { Count }
 import ./sorted_bag { SortedBag }
 
 pub type Window<K: Ordered + Copy + Owned> {
-  capacity: Size,
+  pub readonly capacity: Size,
 
   // These two hold the same keys.
   by_arrival: Deque<K>,
@@ -12,14 +12,30 @@ pub type Window<K: Ordered + Copy + Owned> {
 
   // This tells whether a displacement reaches beyond the window.
   greatest_forgotten: K?,
+  pub readonly seen: ProofOnly<List<K>> = proof_only([]),
 }
+  claim @by_arrival.size == min(@seen.size, @capacity)
+  claim every at in 0..@by_arrival.size {
+    @by_arrival[at] == @seen[@seen.size - @by_arrival.size + at]
+  }
+  claim every probe: K {
+    @by_key.above(probe) == greater_keys(@seen[@seen.size - @by_arrival.size..], probe)
+  }
+  claim every probe: K {
+    (@greatest_forgotten is some(greatest) and greatest > probe)
+      == (greater_keys(forgotten_keys(@seen, @capacity), probe) > 0)
+  }
 
 pub fn Window.new(capacity: Size) -> Window<K> {
+  claim result.seen.size == 0 and result.capacity == capacity
+
   Window { capacity, by_arrival: Deque(), by_key: SortedBag.new(), greatest_forgotten: none }
 }
 
 // Returns the displacement that an item would have if it came next.
 pub fn Window.displacement(self, key: K) -> Count {
+  claim is_displacement(result, @seen, key, @capacity)
+
   remembered = @by_key.count_above(key)
   if @greatest_forgotten is some(forgotten) and forgotten > key {
     // That one is known to be greater, and any number of the other forgotten keys may be.
@@ -30,6 +46,9 @@ pub fn Window.displacement(self, key: K) -> Count {
 }
 
 pub fn Window.add(edit self, key: K) {
+  claim @seen == old @seen + [key] and @capacity == old @capacity
+
+  @seen = proof_only(@seen + [key])
   @by_arrival.push_back(key)
   @by_key.add(key)
   if @by_arrival.size > @capacity and @by_arrival.pop_front() is some(oldest) {
@@ -37,4 +56,21 @@ pub fn Window.add(edit self, key: K) {
     if @greatest_forgotten is some(forgotten) and forgotten >= oldest { return }
     @greatest_forgotten = oldest
   }
+}
+
+// A displacement is truthful, is 0 only for a key that's in order, and is a lower bound just when a
+// greater key has left the window.
+pub spec fn is_displacement<K: Ordered>(count: Count, earlier: [K], key: K, capacity: Int) -> Bool {
+  count.describes(greater_keys(earlier, key))
+    and (count.lower_bound() == 0) == (greater_keys(earlier, key) == 0)
+    and (count is :at_least(_)) == (greater_keys(forgotten_keys(earlier, capacity), key) > 0)
+}
+
+// The true displacement of a key that comes after these.
+pub spec fn greater_keys<K: Ordered>(keys: [K], key: K) -> Int {
+  keys.count(earlier => earlier > key)
+}
+
+spec fn forgotten_keys<K: Ordered>(keys: [K], capacity: Int) -> [K] {
+  keys[..max(keys.size - capacity, 0)]
 }
