@@ -1,9 +1,9 @@
 // Measures the disorder of a stream whose keys can only be compared.
 import ./measures/count { Count }
 import ./measures/runs { Runs }
-import ./measures/share { Share, items_in }
-import ./measures/tally { Tally }
-import ./measures/window { Window, is_displacement }
+import ./measures/share { Share, items_in, makes_up }
+import ./measures/tally { Tally, up_to }
+import ./measures/window { Window, greater_keys, is_displacement }
 import ./measures/worst { Worst }
 import ./report
 
@@ -49,7 +49,16 @@ pub type KeyMeter<K: Ordered + Copy + Owned> {
   lower_bounds: Tally = Tally.new(),
   exact_displacements: Tally = Tally.new(),
 }
-  claim @lower_bounds.values.size == @totals.items
+  claim @lower_bounds.values.size == @totals.items and @totals.items == @window.seen.size
+  claim @totals.out_of_order == @totals.items - displaced_up_to(@window.seen, 0)
+  claim up_to(@exact_displacements.values, 0) == displaced_up_to(@window.seen, 0)
+  claim @totals.beyond_window >= 0
+  claim if @totals.beyond_window == 0 { @exact_displacements.values == @lower_bounds.values }
+  claim every limit: u64 {
+    up_to(@exact_displacements.values, limit)
+      <= displaced_up_to(@window.seen, limit)
+      <= up_to(@lower_bounds.values, limit)
+  }
 
 // The meter remembers the last `window` keys, and up to `examples` of the worst items.
 pub fn KeyMeter.new(
@@ -104,6 +113,11 @@ pub fn KeyMeter.most_displaced(self) -> List<Displaced<K>> { @worst.examples() }
 // order. Such a buffer releases its smallest key whenever it holds more items than its capacity, so
 // it catches an item just when the item's displacement is no more than that.
 pub fn KeyMeter.capacity_for(self, share: Share) -> Count {
+  claim if result is :exactly(enough) { would_do(@seen(), enough, share) }
+  claim every smaller in 0..result.lower_bound() { not would_do(@seen(), smaller, share) }
+  claim if @totals.beyond_window == 0 { result is :exactly(_) }
+  claim if would_do(@seen(), 0, share) { result == :exactly(0) }
+
   needed = items_in(share, @totals.items)
   capacity = @lower_bounds.smallest_limit(needed)
 
@@ -135,3 +149,16 @@ fn Profile.record(edit self, step: runs.Step, displacement: Count) {
 
 // Every key so far, for the claims to speak of.
 pub spec fn KeyMeter.seen(self) -> [K] { @window.seen }
+
+// The number of items whose true displacement is no more than the limit.
+pub spec fn displaced_up_to<K: Ordered>(keys: [K], limit: Int) -> Int {
+  claim 0 <= result <= keys.size
+
+  key = keys.last() else return 0
+  before = keys[..keys.size - 1]
+  displaced_up_to(before, limit) + Int(greater_keys(before, key) <= limit)
+}
+
+pub spec fn would_do<K: Ordered>(keys: [K], capacity: Int, share: Share) -> Bool {
+  makes_up(displaced_up_to(keys, capacity), share, keys.size)
+}

@@ -1,5 +1,7 @@
 // Laws about whole streams, stated on functions that use the meters as a caller would. This file is
 // only here for its proofs.
+import ./key_meter { KeyMeter, Profile, displaced_up_to }
+import ./measures/count { Count }
 import ./measures/lateness { caught_by }
 import ./measures/share { Share, makes_up }
 import ./time_meter { Suggestion, TimeMeter }
@@ -43,6 +45,22 @@ pub fn delay_for_moments(times: [Moment], share: Share, resolution: Duration) ->
   meter.suggest(share).delay
 }
 
+// A sorted stream has nothing out of order and needs no buffer, whatever its ties and the window.
+pub fn measure_sorted(keys: [Int], share: Share, window: Size) -> (Profile, Count) {
+  require keys.is_sorted()
+  claim succeeds and result.0.out_of_order == 0 and result.1 == :exactly(0)
+
+  var meter = KeyMeter<Int>.new(window)
+  for at, key in keys {
+    invariant meter.seen() == keys[..at]
+
+    meter.add(key)
+  }
+
+  proof sorted_has_none_displaced(keys)
+  (meter.profile(), meter.capacity_for(share))
+}
+
 spec fn none_trails_by_more(times: [Int], delay: Int) -> Bool {
   every later in 0..times.size {
     every earlier in 0..later { times[earlier] - times[later] <= delay }
@@ -53,4 +71,11 @@ proof fn all_caught(times: [Int], delay: Int) {
   claim (caught_by(times, delay) == times.size) == none_trails_by_more(times, delay)
 
   if times.size > 0 { all_caught(times[..times.size - 1], delay) }
+}
+
+proof fn sorted_has_none_displaced(keys: [Int]) {
+  require keys.is_sorted()
+  claim displaced_up_to(keys, 0) == keys.size
+
+  if keys.size > 0 { sorted_has_none_displaced(keys[..keys.size - 1]) }
 }
