@@ -49,23 +49,13 @@ pub type KeyMeter<K: Ordered + Copy + Owned> {
   lower_bounds: Tally = Tally.new(),
   exact_displacements: Tally = Tally.new(),
 }
-  claim @lower_bounds.values.size == @totals.items and @totals.items == @window.seen.size
-  claim @totals.out_of_order == @totals.items - displaced_up_to(@window.seen, 0)
-  claim up_to(@exact_displacements.values, 0) == displaced_up_to(@window.seen, 0)
-  claim @totals.beyond_window >= 0
-  claim if @totals.beyond_window == 0 { @exact_displacements.values == @lower_bounds.values }
-  claim every limit: u64 {
-    up_to(@exact_displacements.values, limit)
-      <= displaced_up_to(@window.seen, limit)
-      <= up_to(@lower_bounds.values, limit)
-  }
 
 // The meter remembers the last `window` keys, and up to `examples` of the worst items.
 pub fn KeyMeter.new(
   window: Size = default_window,
   examples: Size = default_examples,
 ) -> KeyMeter<K> {
-  claim result.seen().size == 0 and result.window.capacity == window
+  claim result.is_valid() and result.seen().size == 0 and result.window.capacity == window
 
   KeyMeter { window: Window.new(window), worst: Worst.new(examples) }
 }
@@ -77,8 +67,9 @@ pub fn KeyMeter.add(edit self, key: K, label: Str = "") -> ignorable Count fails
 
   claim fails == (key != key)
   claim if fails { identical(self, old self) }
-  claim if succeeds {
-    @seen() == earlier + [key] and is_displacement(result, earlier, key, @window.capacity)
+  claim if succeeds { @seen() == earlier + [key] }
+  claim if succeeds and (old self).is_valid() {
+    @is_valid() and is_displacement(result, earlier, key, @window.capacity)
   }
 
   claim @window.capacity == old @window.capacity
@@ -113,10 +104,12 @@ pub fn KeyMeter.most_displaced(self) -> List<Displaced<K>> { @worst.examples() }
 // order. Such a buffer releases its smallest key whenever it holds more items than its capacity, so
 // it catches an item just when the item's displacement is no more than that.
 pub fn KeyMeter.capacity_for(self, share: Share) -> Count {
-  claim if result is :exactly(enough) { would_do(@seen(), enough, share) }
-  claim every smaller in 0..result.lower_bound() { not would_do(@seen(), smaller, share) }
-  claim if @totals.beyond_window == 0 { result is :exactly(_) }
-  claim if would_do(@seen(), 0, share) { result == :exactly(0) }
+  claim if @is_valid() and result is :exactly(enough) { would_do(@seen(), enough, share) }
+  claim if @is_valid() and @totals.beyond_window == 0 { result is :exactly(_) }
+  claim if @is_valid() and would_do(@seen(), 0, share) { result == :exactly(0) }
+  claim if @is_valid() {
+    every smaller in 0..result.lower_bound() { not would_do(@seen(), smaller, share) }
+  }
 
   needed = items_in(share, @totals.items)
   capacity = @lower_bounds.smallest_limit(needed)
@@ -149,6 +142,27 @@ fn Profile.record(edit self, step: runs.Step, displacement: Count) {
 
 // Every key so far, for the claims to speak of.
 pub spec fn KeyMeter.seen(self) -> [K] { @window.seen }
+
+// The meter's counts agree with the keys that it has seen. `new` and `add` keep this true.
+//
+// Don't make this a claim on the type, here or in Window or SortedBag. A user's program would then
+// have to prove it again for its own keys, which fails for text and floats.
+pub spec fn KeyMeter.is_valid(self) -> Bool {
+  exact = @exact_displacements.values
+  bounds = @lower_bounds.values
+  in_order = displaced_up_to(@seen(), 0)
+
+  @window.is_valid()
+    and @totals.items == @seen().size
+    and bounds.size == @totals.items
+    and @totals.out_of_order == @totals.items - in_order
+    and up_to(exact, 0) == in_order
+    and @totals.beyond_window >= 0
+    and (@totals.beyond_window > 0 or exact == bounds)
+    and every limit: u64 {
+      up_to(exact, limit) <= displaced_up_to(@seen(), limit) <= up_to(bounds, limit)
+    }
+}
 
 // The number of items whose true displacement is no more than the limit.
 pub spec fn displaced_up_to<K: Ordered>(keys: [K], limit: Int) -> Int {

@@ -52,7 +52,7 @@ pub fn measure_sorted(keys: [Int], share: Share, window: Size) -> (Profile, Coun
 
   var meter = KeyMeter<Int>.new(window)
   for at, key in keys {
-    invariant meter.seen() == keys[..at]
+    invariant meter.is_valid() and meter.seen() == keys[..at]
 
     meter.add(key)
   }

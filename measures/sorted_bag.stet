@@ -6,28 +6,32 @@
 pub type ChunkLimit = Size where it >= 2
 
 pub type SortedBag<K: Ordered + Copy + Owned> { chunk_limit: ChunkLimit, chunks: List<List<K>> }
-  claim are_in_order(@chunks)
 
 pub fn SortedBag.new(chunk_limit: ChunkLimit = 1024) -> SortedBag<K> {
+  claim result.is_valid()
   claim every probe: K { result.above(probe) == 0 }
 
   SortedBag { chunk_limit, chunks: [] }
 }
 
 pub fn SortedBag.count_above(self, key: K) -> Int {
-  claim result == @above(key)
+  claim if @is_valid() { result == @above(key) }
 
   at = @chunks.partition_point(chunk => chunk[chunk.size - 1] <= key)
-  proof none_above(@chunks[..at], key)
+  proof if @is_valid() { none_above(@chunks[..at], key) }
   if at == @chunks.size { return 0 }
 
   place = @chunks[at].partition_point(held => held <= key)
-  prove @chunks[at].count(held => held > key) == @chunks[at].size - place
-  proof all_above(@chunks[at + 1..], key)
+  prove if @is_valid() {
+    @chunks[at].count(held => held > key) == @chunks[at].size - place
+  }
+
+  proof if @is_valid() { all_above(@chunks[at + 1..], key) }
   @chunks[at].size - place + @chunks[at + 1..].sum(chunk => chunk.size)
 }
 
 pub fn SortedBag.add(edit self, key: K) {
+  claim if (old self).is_valid() { @is_valid() }
   claim every probe: K { @above(probe) == (old self).above(probe) + Int(key > probe) }
 
   if @chunks.is_empty() {
@@ -44,6 +48,7 @@ pub fn SortedBag.add(edit self, key: K) {
 
 // Removes one copy of a key, which has to be in the bag.
 pub fn SortedBag.remove(edit self, key: K) {
+  claim if (old self).is_valid() { @is_valid() }
   claim every probe: K { @above(probe) == (old self).above(probe) - Int(key > probe) }
 
   at = first_chunk_reaching(@chunks, key)
@@ -76,6 +81,8 @@ fn join<K: Owned>(edit chunks: List<List<K>>, at: Int) {
 pub spec fn SortedBag.above(self, probe: K) -> Int {
   @chunks.sum(chunk => chunk.count(held => held > probe))
 }
+
+pub spec fn SortedBag.is_valid(self) -> Bool { are_in_order(@chunks) }
 
 spec fn are_in_order<K: Ordered>(chunks: [List<K>]) -> Bool {
   (every chunk in chunks { chunk.size > 0 and rises(chunk) }) and every later in 0..chunks.size {

@@ -46,7 +46,7 @@ pub fn Tally.count_up_to(self, limit: u64) -> Int {
 // Returns the smallest limit that at least `needed` of the values are within. Searching here, in at
 // most 64 passes, saves `add` from keeping the values in order.
 pub fn Tally.smallest_limit(self, needed: Int) -> u64 {
-  proved require needed <= @values.size
+  require needed <= @count_up_to(@greatest)
   claim up_to(@values, result) >= needed
   claim result == 0 or up_to(@values, result - 1) < needed
 

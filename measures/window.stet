@@ -14,27 +14,16 @@ pub type Window<K: Ordered + Copy + Owned> {
   greatest_forgotten: K?,
   pub readonly seen: ProofOnly<List<K>> = proof_only([]),
 }
-  claim @by_arrival.size == min(@seen.size, @capacity)
-  claim every at in 0..@by_arrival.size {
-    @by_arrival[at] == @seen[@seen.size - @by_arrival.size + at]
-  }
-  claim every probe: K {
-    @by_key.above(probe) == greater_keys(@seen[@seen.size - @by_arrival.size..], probe)
-  }
-  claim every probe: K {
-    (@greatest_forgotten is some(greatest) and greatest > probe)
-      == (greater_keys(forgotten_keys(@seen, @capacity), probe) > 0)
-  }
 
 pub fn Window.new(capacity: Size) -> Window<K> {
-  claim result.seen.size == 0 and result.capacity == capacity
+  claim result.is_valid() and result.seen.size == 0 and result.capacity == capacity
 
   Window { capacity, by_arrival: Deque(), by_key: SortedBag.new(), greatest_forgotten: none }
 }
 
 // Returns the displacement that an item would have if it came next.
 pub fn Window.displacement(self, key: K) -> Count {
-  claim is_displacement(result, @seen, key, @capacity)
+  claim if @is_valid() { is_displacement(result, @seen, key, @capacity) }
 
   remembered = @by_key.count_above(key)
   if @greatest_forgotten is some(forgotten) and forgotten > key {
@@ -46,6 +35,7 @@ pub fn Window.displacement(self, key: K) -> Count {
 }
 
 pub fn Window.add(edit self, key: K) {
+  claim if (old self).is_valid() { @is_valid() }
   claim @seen == old @seen + [key] and @capacity == old @capacity
 
   @seen = proof_only(@seen + [key])
@@ -56,6 +46,20 @@ pub fn Window.add(edit self, key: K) {
     if @greatest_forgotten is some(forgotten) and forgotten >= oldest { return }
     @greatest_forgotten = oldest
   }
+}
+
+// What the window holds agrees with all that it has seen.
+pub spec fn Window.is_valid(self) -> Bool {
+  forgotten = forgotten_keys(@seen, @capacity)
+  @by_key.is_valid()
+    and @by_arrival.size == @seen.size - forgotten.size
+    and (every at in 0..@by_arrival.size { @by_arrival[at] == @seen[forgotten.size + at] })
+    and (every probe: K {
+      @by_key.above(probe) == greater_keys(@seen[forgotten.size..], probe)
+    })
+    and every probe: K {
+      (@greatest_forgotten is some(key) and key > probe) == (greater_keys(forgotten, probe) > 0)
+    }
 }
 
 // A displacement is truthful, is 0 only for a key that's in order, and is a lower bound just when a
