@@ -36,11 +36,7 @@ pub fn delay_for_moments(times: [Moment], share: Share, resolution: Duration) ->
   claim makes_up(caught_by(times.map(time => time.micros()), result.micros()), share, times.size)
 
   var meter = TimeMeter<Moment>.new(resolution: resolution)
-  for at, time in times {
-    invariant meter.ticks_seen() == times[..at].map(earlier => earlier.micros())
-
-    meter.add(time)
-  }
+  for time in times { meter.add(time) }
 
   meter.suggest(share).delay
 }

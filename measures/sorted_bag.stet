@@ -18,7 +18,6 @@ pub fn SortedBag.count_above(self, key: K) -> Int {
   claim if @is_valid() { result == @above(key) }
 
   at = @chunks.partition_point(chunk => chunk[chunk.size - 1] <= key)
-  proof if @is_valid() { none_above(@chunks[..at], key) }
   if at == @chunks.size { return 0 }
 
   place = @chunks[at].partition_point(held => held <= key)
@@ -96,11 +95,6 @@ spec fn rises<K: Ordered>(chunk: [K]) -> Bool {
   every later in 0..chunk.size {
     every earlier in 0..=later { chunk[earlier] <= chunk[later] }
   }
-}
-
-proof fn none_above<K: Ordered>(chunks: [List<K>], key: K) {
-  require every chunk in chunks { chunk.all(held => held <= key) }
-  claim chunks.sum(chunk => chunk.count(held => held > key)) == 0
 }
 
 proof fn all_above<K: Ordered>(chunks: [List<K>], key: K) {

@@ -52,6 +52,7 @@ pub fn Tally.smallest_limit(self, needed: Int) -> u64 {
 
   var low: u64 = 0, high = @greatest
   while low < high {
+    // `high` is always enough, and nothing below `low` is.
     invariant low <= high and up_to(@values, high) >= needed
     invariant low == 0 or up_to(@values, low - 1) < needed
 
