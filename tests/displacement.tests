@@ -1,4 +1,4 @@
-import disorder { Count, KeyMeter }
+import disorder { Count, KeyMeter, Share, TimeMeter }
 import random
 import ./model { SmallKey, SmallSize }
 
@@ -59,4 +59,40 @@ test "they also agree when the window is long enough to need several chunks" {
   var rng = random.new(7)
   spread = each(50, 2500, 1_000_000)
   compare_with_model(List.filled_by(4000, at => at + rng.below(spread)), 2000)
+}
+
+test "a TimeMeter measures its keys as a KeyMeter does" (
+  times: List<SmallKey>,
+  window: SmallSize,
+  share: Share,
+) {
+  var time_meter = TimeMeter<Int>.new(window), key_meter = KeyMeter<Int>.new(window)
+  for time in times {
+    time_meter.add(time)
+    key_meter.add(time)
+  }
+
+  expect time_meter.profile() == key_meter.profile()
+  expect time_meter.most_displaced() == key_meter.most_displaced()
+  expect time_meter.suggest(share).capacity == key_meter.capacity_for(share)
+}
+
+test "text and floats are measured as Ints in the same order are" (
+  keys: List<SmallKey>,
+  window: SmallSize,
+) {
+  var ints = KeyMeter<Int>.new(window), texts = KeyMeter<Text>.new(window)
+  var floats = KeyMeter<F64>.new(window)
+  for key in keys {
+    displacement = ints.add(key)
+    expect texts.add("key {key + 4}") == displacement and floats.add(F64(key) / 3.0) == displacement
+  }
+
+  expect texts.profile() == ints.profile() and floats.profile() == ints.profile()
+}
+
+test "a float's two zeros are a tie" {
+  var meter = KeyMeter<F64>.new(window: 1)
+  for key in [-F64.infinity(), 0.0, -0.0, 0.0, F64.infinity()] { meter.add(key) }
+  expect meter.profile().out_of_order == 0 and meter.profile().runs.ties == 2
 }
