@@ -11,4 +11,13 @@
 3. Equal keys never count as disorder, and my sorted stream needs no delay and no buffer.
 4. A displacement that's called exact is the true one. One that reaches beyond the window is called a lower bound, and is never more than the true one.
 5. A buffer capacity that's called exact is the smallest that would have put my share of items in order. Otherwise no smaller one would have.
-6. The worst examples are really my worst items.
+6. The worst examples are really my worst items, as far as the window can tell.
+
+## Other rules
+- A lower bound on a displacement is the greater keys in the window, plus one for those that have left it.
+- The greatest displacement and the inversions are lower bounds as soon as any item's displacement is.
+- Examples are ranked by what's known, so one that reached beyond the window is ranked by its lower bound. Among equals the earliest is kept, and an item that's in order is never an example.
+- A share is rounded up to whole items. A share of 0, or an empty stream, gets a delay and a capacity of 0.
+- A delay that's rounded up to the resolution stops at the worst lateness that was seen.
+- A stream with no fall is "sorted", one that falls and never rises is "reversed", and any other is "mixed".
+- A report replaces the control characters in keys and labels.

@@ -1,3 +1,66 @@
 # disorder
 
-A Stet package that measures how scrambled a stream is, and recommends the smallest reordering delay that would have caught a chosen share of its items.
+How sorted is it? This Stet package measures how scrambled a stream is, and recommends the smallest reordering delay that would have caught a chosen share of its items.
+
+Add it with `stet add DIR local/disorder`, where DIR is this folder. Then give a meter your items in the order that they arrived:
+
+```stet
+import local/disorder { KeyMeter, TimeMeter }
+
+fn main() {
+  var events = TimeMeter<Moment>.new()
+  for (id, seconds) in [("a", 10), ("b", 20), ("c", 17), ("d", 11)] {
+    events.add(Moment.from_seconds(seconds), label: id)
+  }
+
+  Console.print("{events.suggest(0.75).delay}")  // 3s
+  Console.print("{events.suggest(1).delay}")  // 9s
+  Console.print(events.report(0.99))  // The profile, the worst items and the settings
+
+  var names = KeyMeter<Text>.new(window: 2)
+  for name in ["lime", "pear", "plum", "fig"] { names.add(name) }
+  Console.print("{names.profile().greatest_displacement}")  // at least 3
+}
+```
+
+demo/main.stet measures a feed of 10,000 readings. Build it with `stet build demo/main.stet -o tmp/demo`.
+
+## The meters
+
+A `TimeMeter<Moment>` gives delays as Durations. A `TimeMeter<Int>` takes any unit, or sequence numbers, and gives a u64 in that unit. A `KeyMeter<K>` is for keys that can only be compared, such as text, tuples or floats, and refuses a NaN. You can ask a meter at any time, and go on adding.
+
+| TimeMeter | KeyMeter | What you get |
+|-|-|-|
+| `new(window, examples, resolution)` | `new(window, examples)` | The defaults are 10,000 items, 5 examples and exact delays |
+| `add(time, label)` | `add(key, label)` | The item's lateness, or from a KeyMeter its displacement. The label is optional |
+| `profile()` | `profile()` | Runs, items out of order, inversions and the greatest displacement |
+| `most_late()`, `most_displaced()` | `most_displaced()` | The worst items, with their positions (from 0), keys and labels |
+| `suggest(share)` | `capacity_for(share)` | The delay, how many items it catches and the capacity, or just the capacity |
+| `report(share)` | `report(share)` | The findings as text |
+
+A share is an exact decimal from 0 to 1, with up to nine places. To read one from text, use `Fraction.read` and then `Share.of`.
+
+## What it measures
+
+- A **rising run** goes on until a key falls. A **falling run** is two or more keys, each less than the one before. Equal keys are never disorder.
+- An item's **displacement** is how many earlier items have a greater key. It's `:exactly(n)`, or `:at_least(n)` if one of those has left the window. **Inversions** are the sum of the displacements.
+- An item's **lateness** is how far it trails the greatest timestamp so far. It doesn't depend on the window.
+- The **delay** is for a buffer that holds each item until the greatest timestamp is that far past it. It catches the items whose lateness is no more than the delay.
+- The **capacity** is for another kind of buffer, which releases its smallest key whenever it holds more than that many items. It catches the items whose displacement is no more than the capacity. It may be a lower bound too.
+
+The settings describe the items that were seen, and later ones may be worse. If you're choosing a sort, a few long runs suit a merge sort that uses runs, and few inversions suit an insertion sort.
+
+A meter keeps its window, its examples, and a count for each distinct displacement and lateness. With fine timestamps on an endless feed, that last part keeps growing and slows `suggest`, so pass a resolution such as `resolution: 1ms`. It then keeps at most one count for each millisecond of lateness, and rounds the delay up.
+
+## What's proved
+
+For every stream of Ints or Moments:
+- The delay catches at least the share that you asked for, and the number that it's said to catch is right.
+- No smaller delay would, or with a resolution, no smaller multiple of it.
+
+For every stream of Ints, and every window:
+- A sorted stream, with or without ties, gets a delay of 0 when delays are exact. A KeyMeter finds none of it out of order, and gives a capacity of 0.
+- The displacement that a KeyMeter's `add` returns is a lower bound just when a greater key has left the window, and is then never too high. Otherwise it's the true one.
+- A KeyMeter's exact capacity catches the share. No capacity below the one that it gives would, even if that's a lower bound.
+
+In these, "catches" is as defined above. That real buffers catch just those items is only tested, by playing streams through them. So are runs, the rest of the profile, the worst examples, reports, other types of key, and a TimeMeter's displacements and capacity. The proofs cover calls that return: that no call panics is only tested, on up to a million items. A share's range, and that a resolution isn't negative, are checked at run time.

@@ -1,4 +1,6 @@
-// Measures how scrambled a stream is.
+// Measures how scrambled a stream is, and recommends the smallest buffer that would have put a
+// chosen share of its items in order. Use a TimeMeter for timestamps, and a KeyMeter for other
+// keys.
 
 pub module
 
