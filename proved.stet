@@ -31,14 +31,26 @@ pub fn delay_for_ints(times: [Int], share: Share, window: Size) -> u64 {
 }
 
 // Nothing is lost in converting Moments and Durations, or in rounding to a resolution.
-pub fn delay_for_moments(times: [Moment], share: Share, resolution: Duration) -> Duration {
+pub fn suggest_for_moments(
+  times: [Moment],
+  share: Share,
+  resolution: Duration,
+) -> Suggestion<Moment> {
+  spec micros = times.map(time => time.micros())
+  spec step = max(resolution.micros(), 1)
+
   require resolution >= 0s
-  claim makes_up(caught_by(times.map(time => time.micros()), result.micros()), share, times.size)
+  claim result.caught == caught_by(micros, result.delay.micros())
+  claim makes_up(result.caught, share, times.size)
+  claim every steps: u64 {
+    if steps * step < result.delay.micros() {
+      not makes_up(caught_by(micros, steps * step), share, times.size)
+    }
+  }
 
   var meter = TimeMeter<Moment>.new(resolution: resolution)
   for time in times { meter.add(time) }
-
-  meter.suggest(share).delay
+  meter.suggest(share)
 }
 
 // A sorted stream has nothing out of order and needs no buffer, whatever its ties and the window.
