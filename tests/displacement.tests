@@ -64,9 +64,11 @@ test "they also agree when the window is long enough to need several chunks" {
 test "a TimeMeter measures its keys as a KeyMeter does" (
   times: List<SmallKey>,
   window: SmallSize,
+  examples: SmallSize,
   share: Share,
 ) {
-  var time_meter = TimeMeter<Int>.new(window), key_meter = KeyMeter<Int>.new(window)
+  var time_meter = TimeMeter<Int>.new(window, examples)
+  var key_meter = KeyMeter<Int>.new(window, examples)
   for time in times {
     time_meter.add(time)
     key_meter.add(time)

@@ -12,6 +12,14 @@ expect runs_of([]).order() == :sorted
 expect runs_of([7, 7, 7]).order() == :sorted
 expect runs_of([3, 3, 2, 1, 1]).order() == :reversed
 expect runs_of([1, 3, 2]).order() == :mixed
+expect runs_of([3, 3, 2, 1, 4]).order() == :mixed
+
+test "every short stream is sorted, reversed or mixed, as sorting it shows" {
+  keys = List.filled_by(each(0..=5), _ => each(0..4))
+  order = runs_of(keys).order()
+  expect (order == :sorted) == (keys == keys.sorted())
+  expect (order == :reversed) == (keys != keys.sorted() and keys.reversed() == keys.sorted())
+}
 
 test "a tie lengthens a rising run and ends a falling one" {
   expect runs_of([1, 2, 2, 5, 4, 3, 3, 1]) == Runs {

@@ -1,0 +1,33 @@
+import disorder { KeyMeter, TimeMeter }
+
+// In these, the first key is the only one that the others should have come before.
+test "a KeyMeter remembers 10,000 keys by default" {
+  var meter = KeyMeter<Int>.new()
+  meter.add(1)
+  for _ in 0..10_000 { expect meter.add(0) == :exactly(1) }
+  expect meter.add(0) == :at_least(1)
+}
+
+test "a TimeMeter remembers 10,000 keys by default" {
+  var meter = TimeMeter<Int>.new()
+  meter.add(1)
+  for _ in 0..10_001 { meter.add(0) }
+  expect meter.profile().beyond_window == 1
+}
+
+test "a meter keeps 5 examples of each kind by default" {
+  var keys = KeyMeter<Int>.new(), times = TimeMeter<Int>.new()
+  for key in reverse 0..10 {
+    keys.add(key)
+    times.add(key)
+  }
+
+  expect keys.most_displaced().size == 5
+  expect times.most_displaced().size == 5 and times.most_late().size == 5
+}
+
+test "delays are exact by default" {
+  var meter = TimeMeter<Moment>.new()
+  for after in [1s, 1s - 1us, 0s] { meter.add(Moment.epoch() + after) }
+  expect meter.suggest(0.5).delay == 1us
+}
