@@ -40,6 +40,25 @@ A `TimeMeter<Moment>` gives delays as Durations. A `TimeMeter<Int>` takes any un
 
 A share is an exact decimal from 0 to 1, with up to nine places. To read one from text, use `Fraction.read` and then `Share.of`.
 
+## Your own timestamps
+
+A TimeMeter takes any ordered type that's a `Timestamp`. Say how many whole ticks a value has, and how ticks convert to and from the type that you want for delays:
+
+```stet
+import local/disorder { Timestamp }
+
+data Timecode { second: u32, frame: u8 } where frame < 25
+Timecode is Ordered
+
+Timecode is Timestamp {
+  fn ticks(self) -> Int { Int(@second) * 25 + @frame }
+  fn span_of(ticks: u64) -> u64 { ticks }
+  fn ticks_in(span: u64) -> u64 { span }
+}
+```
+
+A greater timestamp must have more ticks, and `ticks_in` must undo `span_of`. Your program's `stet prove` or release proves both for every value of your type. If it reports a claim in timestamp.stet, look for a missing limit, such as `frame < 25` here.
+
 ## What it measures
 
 - A **rising run** goes on until a key falls. A **falling run** is two or more keys, each less than the one before. Equal keys are never disorder.

@@ -1,10 +1,12 @@
-// A key with a distance between its values, which is counted in whole ticks.
+// A key with a distance between its values, which is counted in whole ticks. A program that gives
+// a meter its own type has to prove these claims for that type.
 pub trait Timestamp: Key + Ordered + Plain + Shown {
   // The type of a lateness or a delay.
   type Span: Addable + Ordered + Shown
 
-  // A greater timestamp has to have more ticks.
+  // A greater timestamp has to have more ticks, or an item could be out of order and not be late.
   ticks(self) -> Int uses nothing
+    claim every other: Self { (self > other) == (result > other.ticks()) }
 
   // The ticks are never more than the distance between two timestamps.
   span_of(ticks: u64) -> Self.Span uses nothing

@@ -1,0 +1,60 @@
+// Measures timestamps of a caller's own type.
+import disorder { Share, TimeMeter, Timestamp }
+import sim
+import tasks
+import ./model { SmallKey, SmallSize }
+
+// With so few frames in a second, generated streams have ties.
+const frames_per_second = 3
+
+type Frame = Int where 0 <= it < frames_per_second
+type Frames = distinct Int
+
+data Timecode { second: SmallKey, frame: Frame }
+Timecode is Ordered
+
+Timecode is Timestamp {
+  fn ticks(self) -> Int { @second * frames_per_second + @frame }
+  fn span_of(ticks: u64) -> Frames { Frames(Int(ticks)) }
+
+  // This accepts a negative span, so that only the meter can refuse one.
+  fn ticks_in(span: Frames) -> u64 { u64(Int(span).abs()) }
+}
+
+test "a late Timecode is reported in the caller's own types" {
+  var meter = TimeMeter<Timecode>.new()
+  meter.add(Timecode { second: 2, frame: 0 })
+  expect meter.add(Timecode { second: 0, frame: 2 }) == Frames(4)
+  expect meter.suggest(1).delay == Frames(4)
+  expect meter.most_late().map(late => late.behind.key) == [Timecode { second: 2, frame: 0 }]
+  expect meter.report(1).contains("delay: 4, which catches 2 of 2 items")
+}
+
+test "Timecodes are measured as their ticks are" (
+  codes: List<Timecode>,
+  window: SmallSize,
+  resolution: SmallSize,
+  share: Share,
+) {
+  var own = TimeMeter<Timecode>.new(window, resolution: Frames(resolution))
+  var ints = TimeMeter<Int>.new(window, resolution: u64(resolution))
+  for code in codes { expect Int(own.add(code)) == Int(ints.add(code.ticks())) }
+
+  (found, wanted) = (own.suggest(share), ints.suggest(share))
+  expect Int(found.delay) == Int(wanted.delay) and found.caught == wanted.caught
+  expect found.capacity == wanted.capacity and found.items == codes.size and found.share == share
+  expect own.profile() == ints.profile()
+  expect own.most_late().map(late => (late.item.position, late.behind.position))
+    == ints.most_late().map(late => (late.item.position, late.behind.position))
+}
+
+fn accepts<T: Timestamp>(resolution: T.Span) -> Bool {
+  tasks.isolated(() => { _ = TimeMeter<T>.new(resolution: resolution) }) catch _ { return false }
+  true
+}
+
+test "a negative resolution is refused" {
+  sim.allow_panics(2)
+  expect accepts<Timecode>(0) and not accepts<Timecode>(-1)
+  expect accepts<Moment>(0s) and not accepts<Moment>(-1us)
+}
