@@ -11,6 +11,8 @@ Count is Shown {
 }
 
 pub fn Count.lower_bound(self) -> Int {
+  claim self == :exactly(result) or self == :at_least(result)
+
   match self {
     :exactly(number) | :at_least(number) => number
   }

@@ -63,11 +63,27 @@ pub spec fn Window.is_valid(self) -> Bool {
 }
 
 // A displacement is truthful, is 0 only for a key that's in order, and is a lower bound just when a
-// greater key has left the window.
-pub spec fn is_displacement<K: Ordered>(count: Count, earlier: [K], key: K, capacity: Int) -> Bool {
+// greater key has left the window. It says all that the window can tell.
+pub spec fn is_displacement<K: Ordered>(
+  count: Count,
+  earlier: [K],
+  key: K,
+  capacity: Size,
+) -> Bool {
   count.describes(greater_keys(earlier, key))
     and (count.lower_bound() == 0) == (greater_keys(earlier, key) == 0)
-    and (count is :at_least(_)) == (greater_keys(forgotten_keys(earlier, capacity), key) > 0)
+    and (count is :at_least(_)) == reaches_beyond(earlier, key, capacity)
+    and count.lower_bound() == known_displacement(earlier, key, capacity)
+}
+
+// The greater keys in the window, plus one for those that have left it.
+pub spec fn known_displacement<K: Ordered>(earlier: [K], key: K, capacity: Size) -> Int {
+  remembered = earlier[forgotten_keys(earlier, capacity).size..]
+  greater_keys(remembered, key) + Int(reaches_beyond(earlier, key, capacity))
+}
+
+pub spec fn reaches_beyond<K: Ordered>(earlier: [K], key: K, capacity: Size) -> Bool {
+  greater_keys(forgotten_keys(earlier, capacity), key) > 0
 }
 
 // The true displacement of a key that comes after these.
@@ -75,6 +91,6 @@ pub spec fn greater_keys<K: Ordered>(keys: [K], key: K) -> Int {
   keys.count(earlier => earlier > key)
 }
 
-spec fn forgotten_keys<K: Ordered>(keys: [K], capacity: Int) -> [K] {
+spec fn forgotten_keys<K: Ordered>(keys: [K], capacity: Size) -> [K] {
   keys[..max(keys.size - capacity, 0)]
 }
