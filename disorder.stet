@@ -6,6 +6,7 @@ pub module
 
 import ./key_meter
 import ./measures/count
+import ./measures/profile
 import ./measures/runs
 import ./measures/share
 import ./time_meter
@@ -17,7 +18,6 @@ pub type Late<T: Timestamp> = time_meter.Late<T>
 pub trait Timestamp = timestamp.Timestamp
 
 pub type KeyMeter<K: Ordered + Copy + Owned> = key_meter.KeyMeter<K>
-pub type Profile = key_meter.Profile
 pub type Displaced<K> = key_meter.Displaced<K>
 pub type Item<K> = key_meter.Item<K>
 pub type UnorderedKey = key_meter.UnorderedKey
@@ -25,6 +25,7 @@ pub type UnorderedKey = key_meter.UnorderedKey
 pub type Count = count.Count
 pub type Fraction = share.Fraction
 pub type Order = runs.Order
+pub type Profile = profile.Profile
 pub type RunCounts = runs.RunCounts
 pub type Runs = runs.Runs
 pub type Share = share.Share

@@ -1,6 +1,7 @@
 // Measures the disorder of a stream whose keys can only be compared.
 import ./measures/count { Count }
-import ./measures/runs { Runs }
+import ./measures/profile { Profile }
+import ./measures/runs
 import ./measures/share { Share, items_in, makes_up }
 import ./measures/tally { Tally, up_to }
 import ./measures/window { Window, greater_keys, is_displacement }
@@ -9,23 +10,6 @@ import ./report
 
 pub const default_window = 10_000
 pub const default_examples = 5
-
-// What a stream has looked like so far. An item's displacement is the number of earlier items that
-// have a greater key.
-pub data Profile {
-  items: Int = 0,
-  runs: Runs = Runs {},
-
-  // The items whose displacement isn't 0. This is exact, whatever the window.
-  out_of_order: Int = 0,
-
-  // The items whose displacement is only known as a lower bound.
-  beyond_window: Int = 0,
-  greatest_displacement: Count = :exactly(0),
-
-  // The pairs of items that are in the wrong order, which is the sum of the displacements.
-  inversions: Count = :exactly(0),
-}
 
 // The stream's first item has position 0. The label is the one that the item was added with.
 pub data Item<K> { position: Int, key: K, label: Text = "" }
@@ -85,7 +69,7 @@ internal fn KeyMeter.add_ordered(edit self, key: K, label: Str) -> Count {
   position = @totals.items
   @worst.offer(score, () => Displaced { item: Item { position, key, label }, displacement })
 
-  @totals.record(runs.step_to(key, @previous), displacement)
+  profile.record(edit @totals, runs.step_to(key, @previous), displacement)
   @lower_bounds.add(score)
   if displacement is :exactly(number) { @exact_displacements.add(u64(number)) }
 
@@ -122,22 +106,6 @@ pub fn KeyMeter.capacity_for(self, share: Share) -> Count {
 // Returns the profile, the worst items and the capacity for this share, as lines of text.
 pub fn KeyMeter.report<K: Ordered + Copy + Owned + Shown>(self, share: Share) -> Text {
   report.of_keys(self, share)
-}
-
-fn Profile.record(edit self, step: runs.Step, displacement: Count) {
-  @items += 1
-  runs.record(edit @runs, step)
-  if displacement.lower_bound() > 0 { @out_of_order += 1 }
-  if displacement is :at_least(_) { @beyond_window += 1 }
-  @inversions = @inversions.plus(displacement)
-
-  // Even a small lower bound may stand for the greatest displacement of all.
-  greatest = max(@greatest_displacement.lower_bound(), displacement.lower_bound())
-  @greatest_displacement = if @beyond_window == 0 {
-    :exactly(greatest)
-  } else {
-    :at_least(greatest)
-  }
 }
 
 // Every key so far, for the claims to speak of.

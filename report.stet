@@ -1,7 +1,8 @@
 // Writes a meter's findings for a person to read.
 import printf
-import ./key_meter { Displaced, Item, KeyMeter, Profile }
+import ./key_meter { Displaced, Item, KeyMeter }
 import ./measures/count { Count }
+import ./measures/profile { Profile }
 import ./measures/runs { RunCounts }
 import ./measures/share { Share }
 import ./time_meter { Late, TimeMeter }

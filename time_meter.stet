@@ -1,8 +1,9 @@
 // Measures a stream of timestamps: all that a KeyMeter does, and lateness too. An item's lateness
 // is how far it trails the greatest timestamp before it.
-import ./key_meter { Displaced, Item, KeyMeter, Profile, default_examples, default_window }
+import ./key_meter { Displaced, Item, KeyMeter, default_examples, default_window }
 import ./measures/count { Count }
 import ./measures/lateness { Lateness, caught_by }
+import ./measures/profile { Profile }
 import ./measures/share { Share, makes_up }
 import ./measures/worst { Worst }
 import ./report
