@@ -1,7 +1,6 @@
 // Measures the disorder of a stream whose keys can only be compared.
 import ./measures/count { Count }
-import ./measures/profile { Profile }
-import ./measures/runs
+import ./measures/profile { Profile, displaced_up_to, is_profile }
 import ./measures/share { Share, items_in, makes_up }
 import ./measures/tally { Tally, up_to }
 import ./measures/window { Window, greater_keys, is_displacement }
@@ -64,12 +63,19 @@ pub fn KeyMeter.add(edit self, key: K, label: Str = "") -> ignorable Count fails
 
 // This is `add`, for a key that can't be a NaN.
 internal fn KeyMeter.add_ordered(edit self, key: K, label: Str) -> Count {
+  spec earlier = (old self).seen()
+
+  claim @seen() == earlier + [key] and @window.capacity == old @window.capacity
+  claim if (old self).is_valid() {
+    @is_valid() and is_displacement(result, earlier, key, @window.capacity)
+  }
+
   displacement = @window.displacement(key)
   score = u64(displacement.lower_bound())
   position = @totals.items
   @worst.offer(score, () => Displaced { item: Item { position, key, label }, displacement })
 
-  profile.record(edit @totals, runs.step_to(key, @previous), displacement)
+  profile.record(edit @totals, key, @previous, displacement, proof_only(@window))
   @lower_bounds.add(score)
   if displacement is :exactly(number) { @exact_displacements.add(u64(number)) }
 
@@ -78,7 +84,11 @@ internal fn KeyMeter.add_ordered(edit self, key: K, label: Str) -> Count {
   displacement
 }
 
-pub fn KeyMeter.profile(self) -> Profile { @totals }
+pub fn KeyMeter.profile(self) -> Profile {
+  claim if @is_valid() { is_profile(result, @seen(), @window.capacity) }
+
+  @totals
+}
 
 // Returns the most displaced items, worst first. One that reached beyond the window is ranked by
 // its lower bound.
@@ -116,29 +126,19 @@ pub spec fn KeyMeter.seen(self) -> [K] { @window.seen }
 // Don't make this a claim on the type, here or in Window or SortedBag. A user's program would then
 // have to prove it again for its own keys, which fails for text and floats.
 pub spec fn KeyMeter.is_valid(self) -> Bool {
+  @window.is_valid() and is_profile(@totals, @seen(), @window.capacity) and @has_true_tallies()
+}
+
+spec fn KeyMeter.has_true_tallies(self) -> Bool {
   exact = @exact_displacements.values
   bounds = @lower_bounds.values
-  in_order = displaced_up_to(@seen(), 0)
 
-  @window.is_valid()
-    and @totals.items == @seen().size
-    and bounds.size == @totals.items
-    and @totals.out_of_order == @totals.items - in_order
-    and up_to(exact, 0) == in_order
-    and @totals.beyond_window >= 0
+  bounds.size == @totals.items
+    and up_to(exact, 0) == displaced_up_to(@seen(), 0)
     and (@totals.beyond_window > 0 or exact == bounds)
     and every limit: u64 {
       up_to(exact, limit) <= displaced_up_to(@seen(), limit) <= up_to(bounds, limit)
     }
-}
-
-// The number of items whose true displacement is no more than the limit.
-pub spec fn displaced_up_to<K: Ordered>(keys: [K], limit: Int) -> Int {
-  claim 0 <= result <= keys.size
-
-  key = keys.last() else return 0
-  before = keys[..keys.size - 1]
-  displaced_up_to(before, limit) + Int(greater_keys(before, key) <= limit)
 }
 
 pub spec fn would_do<K: Ordered>(keys: [K], capacity: Int, share: Share) -> Bool {

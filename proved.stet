@@ -1,9 +1,9 @@
 // Laws about whole streams, stated on functions that use the meters as a caller would. This file is
 // only here for its proofs.
-import ./key_meter { KeyMeter, displaced_up_to }
+import ./key_meter { KeyMeter }
 import ./measures/count { Count }
 import ./measures/lateness { caught_by }
-import ./measures/profile { Profile }
+import ./measures/profile { Profile, displaced_up_to }
 import ./measures/share { Share, makes_up }
 import ./time_meter { Suggestion, TimeMeter }
 
