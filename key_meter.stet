@@ -1,6 +1,7 @@
 // Measures the disorder of a stream whose keys can only be compared.
 import ./measures/count { Count }
 import ./measures/profile { Profile, displaced_up_to, is_profile }
+import ./measures/runs { are_runs }
 import ./measures/share { Share, items_in, makes_up }
 import ./measures/tally { Tally, up_to }
 import ./measures/window { Window, greater_keys, is_displacement }
@@ -86,6 +87,7 @@ internal fn KeyMeter.add_ordered(edit self, key: K, label: Str) -> Count {
 
 pub fn KeyMeter.profile(self) -> Profile {
   claim if @is_valid() { is_profile(result, @seen(), @window.capacity) }
+  claim if @is_valid() { are_runs(result.runs, @seen()) }
 
   @totals
 }
@@ -126,7 +128,11 @@ pub spec fn KeyMeter.seen(self) -> [K] { @window.seen }
 // Don't make this a claim on the type, here or in Window or SortedBag. A user's program would then
 // have to prove it again for its own keys, which fails for text and floats.
 pub spec fn KeyMeter.is_valid(self) -> Bool {
-  @window.is_valid() and is_profile(@totals, @seen(), @window.capacity) and @has_true_tallies()
+  @window.is_valid()
+    and @previous == @seen().last()
+    and is_profile(@totals, @seen(), @window.capacity)
+    and are_runs(@totals.runs, @seen())
+    and @has_true_tallies()
 }
 
 spec fn KeyMeter.has_true_tallies(self) -> Bool {

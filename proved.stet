@@ -4,6 +4,7 @@ import ./key_meter { KeyMeter }
 import ./measures/count { Count }
 import ./measures/lateness { caught_by }
 import ./measures/profile { Profile, displaced_up_to }
+import ./measures/runs { Order, RunCounts, Runs, never_rises }
 import ./measures/share { Share, makes_up }
 import ./time_meter { Suggestion, TimeMeter }
 
@@ -59,6 +60,10 @@ pub fn measure_sorted(keys: [Int], share: Share, window: Size) -> (Profile, Coun
   require keys.is_sorted()
   claim succeeds and result.0.out_of_order == 0 and result.1 == :exactly(0)
 
+  // No tie breaks its one rising run, or starts a falling one.
+  claim succeeds and result.0.runs.rising.count == min(keys.size, 1)
+  claim succeeds and result.0.runs.rising.longest == keys.size and result.0.runs.falling.count == 0
+
   var meter = KeyMeter<Int>.new(window)
   for at, key in keys {
     invariant meter.is_valid() and meter.seen() == keys[..at]
@@ -67,7 +72,34 @@ pub fn measure_sorted(keys: [Int], share: Share, window: Size) -> (Profile, Coun
   }
 
   proof sorted_has_none_displaced(keys)
+  proof runs.sorted_is_one_run(keys)
   (meter.profile(), meter.capacity_for(share))
+}
+
+pub fn order_of(keys: [Int]) -> Order {
+  claim succeeds and (result == :sorted) == keys.is_sorted()
+  claim succeeds and (result == :reversed) == (never_rises(keys) and not keys.is_sorted())
+
+  var meter = KeyMeter<Int>.new()
+  for at, key in keys {
+    invariant meter.is_valid() and meter.seen() == keys[..at]
+
+    meter.add(key)
+  }
+
+  meter.profile().runs.order()
+}
+
+// In any stream, a key that equals the one before it is no fall, and starts no run of either kind.
+pub fn repeat_key(edit meter: KeyMeter<Int>, key: Int) -> (Runs, Runs) {
+  proved require meter.is_valid() and meter.seen().last() == key
+  claim succeeds and result.1.falls == result.0.falls
+  claim succeeds and result.1.rising.count == result.0.rising.count
+  claim succeeds and result.1.falling == RunCounts { ..result.0.falling, current: 0 }
+
+  before = meter.profile().runs
+  meter.add(key)
+  (before, meter.profile().runs)
 }
 
 spec fn none_trails_by_more(times: [Int], delay: Int) -> Bool {

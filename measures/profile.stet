@@ -1,5 +1,5 @@
 import ./count { Count }
-import ./runs { Runs }
+import ./runs { Runs, are_runs }
 import ./window { Window, greater_keys, is_displacement, known_displacement, reaches_beyond }
 
 // What a stream has looked like so far. An item's displacement is the number of earlier items that
@@ -33,6 +33,10 @@ pub fn record<K: Ordered + Copy + Owned>(
   claim if is_profile(old totals, earlier, capacity)
       and is_displacement(displacement, earlier, key, capacity) {
     is_profile(totals, earlier + [key], capacity)
+  }
+
+  claim if are_runs(old totals.runs, earlier) and previous == earlier.last() {
+    are_runs(totals.runs, earlier + [key])
   }
 
   totals.items += 1
