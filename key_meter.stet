@@ -4,8 +4,8 @@ import ./measures/profile { Profile, displaced_up_to, is_profile }
 import ./measures/runs { are_runs }
 import ./measures/share { Share, items_in, makes_up }
 import ./measures/tally { Tally, up_to }
-import ./measures/window { Window, greater_keys, is_displacement }
-import ./measures/worst { Worst }
+import ./measures/window { Window, greater_keys, is_displacement, known_displacement }
+import ./measures/worst { Worst, are_worst }
 import ./report
 
 pub const default_window = 10_000
@@ -39,7 +39,8 @@ pub fn KeyMeter.new(
   window: Size = default_window,
   examples: Size = default_examples,
 ) -> KeyMeter<K> {
-  claim result.is_valid() and result.seen().size == 0 and result.window.capacity == window
+  claim result.is_valid() and result.seen().size == 0 and result.window_size() == window
+  claim result.example_limit() == examples
 
   KeyMeter { window: Window.new(window), worst: Worst.new(examples) }
 }
@@ -53,10 +54,11 @@ pub fn KeyMeter.add(edit self, key: K, label: Str = "") -> ignorable Count fails
   claim if fails { identical(self, old self) }
   claim if succeeds { @seen() == earlier + [key] }
   claim if succeeds and (old self).is_valid() {
-    @is_valid() and is_displacement(result, earlier, key, @window.capacity)
+    @is_valid() and is_displacement(result, earlier, key, @window_size())
   }
 
-  claim @window.capacity == old @window.capacity
+  claim @window_size() == (old self).window_size()
+    and @example_limit() == (old self).example_limit()
 
   if key != key { fail UnorderedKey {} }
   @add_ordered(key, label)
@@ -66,15 +68,20 @@ pub fn KeyMeter.add(edit self, key: K, label: Str = "") -> ignorable Count fails
 internal fn KeyMeter.add_ordered(edit self, key: K, label: Str) -> Count {
   spec earlier = (old self).seen()
 
-  claim @seen() == earlier + [key] and @window.capacity == old @window.capacity
+  claim @seen() == earlier + [key]
+  claim @window_size() == (old self).window_size()
+    and @example_limit() == (old self).example_limit()
   claim if (old self).is_valid() {
-    @is_valid() and is_displacement(result, earlier, key, @window.capacity)
+    @is_valid() and is_displacement(result, earlier, key, @window_size())
   }
 
   displacement = @window.displacement(key)
   score = u64(displacement.lower_bound())
   position = @totals.items
-  @worst.offer(score, () => Displaced { item: Item { position, key, label }, displacement })
+  @worst.offer(position, score, () => Displaced {
+    item: Item { position, key, label },
+    displacement,
+  })
 
   profile.record(edit @totals, key, @previous, displacement, proof_only(@window))
   @lower_bounds.add(score)
@@ -86,7 +93,7 @@ internal fn KeyMeter.add_ordered(edit self, key: K, label: Str) -> Count {
 }
 
 pub fn KeyMeter.profile(self) -> Profile {
-  claim if @is_valid() { is_profile(result, @seen(), @window.capacity) }
+  claim if @is_valid() { is_profile(result, @seen(), @window_size()) }
   claim if @is_valid() { are_runs(result.runs, @seen()) }
 
   @totals
@@ -94,7 +101,13 @@ pub fn KeyMeter.profile(self) -> Profile {
 
 // Returns the most displaced items, worst first. One that reached beyond the window is ranked by
 // its lower bound.
-pub fn KeyMeter.most_displaced(self) -> List<Displaced<K>> { @worst.examples() }
+pub fn KeyMeter.most_displaced(self) -> List<Displaced<K>> {
+  claim if @is_valid() {
+    are_most_displaced(result, @seen(), @window_size(), @example_limit())
+  }
+
+  @worst.examples()
+}
 
 // Returns the smallest capacity with which a buffer would have put this share of the items in
 // order. Such a buffer releases its smallest key whenever it holds more items than its capacity, so
@@ -120,8 +133,10 @@ pub fn KeyMeter.report<K: Ordered + Copy + Owned + Shown>(self, share: Share) ->
   report.of_keys(self, share)
 }
 
-// Every key so far, for the claims to speak of.
+// Every key so far, and the meter's settings, for the claims to speak of.
 pub spec fn KeyMeter.seen(self) -> [K] { @window.seen }
+pub spec fn KeyMeter.window_size(self) -> Size { @window.capacity }
+pub spec fn KeyMeter.example_limit(self) -> Size { @worst.limit }
 
 // The meter's counts agree with the keys that it has seen. `new` and `add` keep this true.
 //
@@ -130,9 +145,19 @@ pub spec fn KeyMeter.seen(self) -> [K] { @window.seen }
 pub spec fn KeyMeter.is_valid(self) -> Bool {
   @window.is_valid()
     and @previous == @seen().last()
-    and is_profile(@totals, @seen(), @window.capacity)
+    and is_profile(@totals, @seen(), @window_size())
     and are_runs(@totals.runs, @seen())
     and @has_true_tallies()
+    and @has_true_examples()
+}
+
+spec fn KeyMeter.has_true_examples(self) -> Bool {
+  @worst.is_valid()
+    and @worst.scores() == known_displacements(@seen(), @window_size())
+    and every entry in @worst.entries {
+      entry.position == entry.example.item.position
+        and is_in_stream(entry.example, @seen(), @window_size())
+    }
 }
 
 spec fn KeyMeter.has_true_tallies(self) -> Bool {
@@ -149,4 +174,33 @@ spec fn KeyMeter.has_true_tallies(self) -> Bool {
 
 pub spec fn would_do<K: Ordered>(keys: [K], capacity: Int, share: Share) -> Bool {
   makes_up(displaced_up_to(keys, capacity), share, keys.size)
+}
+
+pub spec fn are_most_displaced<K: Ordered>(
+  examples: [Displaced<K>],
+  keys: [K],
+  window: Size,
+  limit: Size,
+) -> Bool {
+  are_worst(
+    examples.map(example => example.item.position),
+    known_displacements(keys, window),
+    limit,
+  ) and every example in examples { is_in_stream(example, keys, window) }
+}
+
+// The example has the key and the displacement of the item at its position.
+spec fn is_in_stream<K: Ordered>(example: Displaced<K>, keys: [K], window: Size) -> Bool {
+  at = example.item.position
+  0 <= at < keys.size
+    and example.item.key == keys[at]
+    and is_displacement(example.displacement, keys[..at], keys[at], window)
+}
+
+spec fn known_displacements<K: Ordered>(keys: [K], window: Size) -> [Int] {
+  claim result.size == keys.size
+
+  key = keys.last() else return []
+  earlier = keys[..keys.size - 1]
+  known_displacements(earlier, window) + [known_displacement(earlier, key, window)]
 }

@@ -69,7 +69,7 @@ pub fn TimeMeter.add(edit self, time: T, label: Str = "") -> ignorable T.Span {
   span = T.span_of(ticks)
 
   if @leader is some(behind) and behind.key >= time {
-    @worst.offer(ticks, () => Late {
+    @worst.offer(position, ticks, () => Late {
       item: Item { position, key: time, label },
       lateness: span,
       behind,

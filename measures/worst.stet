@@ -1,19 +1,67 @@
 // Keeps the few examples with the highest scores. Among equal scores, the earliest come first.
-pub type Worst<Example: Copy + Owned> { limit: Size, entries: List<Entry<Example>> }
+pub type Worst<Example: Copy + Owned> {
+  pub readonly limit: Size,
+  pub readonly entries: List<Entry<Example>>,
+  history: ProofOnly<History> = proof_only(History { scores: [] }),
+}
 
-type Entry<Example> { score: u64, example: Example }
+pub data Entry<Example> { position: Int, score: u64, example: Example }
+spec data History { scores: List<Int> }
 
-pub fn Worst.new(limit: Size) -> Worst<Example> { Worst { limit, entries: [] } }
+pub fn Worst.new(limit: Size) -> Worst<Example> {
+  claim result.is_valid() and result.limit == limit
+  claim result.scores().size == 0 and result.entries.size == 0
+
+  Worst { limit, entries: [] }
+}
 
 // The example is only made if it's kept. A score of 0 means that nothing's wrong, so it never is.
-pub fn Worst.offer(edit self, score: u64, make_example: fn() -> Example) {
+pub fn Worst.offer(edit self, position: Int, score: u64, make_example: fn() -> Example) {
+  claim if (old self).is_valid() and position == (old self).scores().size { @is_valid() }
+  claim @limit == old @limit and @scores() == (old self).scores() + [score]
+  claim every entry in @entries {
+    (any kept in old @entries { identical(entry, kept) })
+      or identical(entry, Entry { position, score, example: make_example() })
+  }
+
+  @history = proof_only(History { scores: @scores() + [score] })
   if score == 0 { return }
 
   place = @entries.partition_point(entry => entry.score >= score)
   if place < @limit {
-    @entries.insert(place, Entry { score, example: make_example() })
+    @entries.insert(place, Entry { position, score, example: make_example() })
     @entries.truncate(@limit)
   }
 }
 
 pub fn Worst.examples(self) -> List<Example> { @entries.map(entry => entry.example) }
+
+// The score of every item so far, whether or not it was kept.
+pub spec fn Worst.scores(self) -> [Int] { @history.scores }
+
+pub spec fn Worst.is_valid(self) -> Bool {
+  are_worst(@entries.map(entry => entry.position), @scores(), @limit)
+    and every entry in @entries { @scores().get(entry.position) == entry.score }
+}
+
+// These are the positions of the worst scores, worst first. A score above 0 is only left out if
+// there's no room for it, and all that are kept rank above it.
+pub spec fn are_worst(positions: [Int], scores: [Int], limit: Size) -> Bool {
+  positions.size <= limit
+    and (every position in positions { 0 <= position < scores.size and scores[position] > 0 })
+    and (every lower in 0..positions.size {
+      every higher in 0..lower { ranks_above(scores, positions[higher], positions[lower]) }
+    })
+    and every other in 0..scores.size {
+      if scores[other] > 0 and not positions.has(other) {
+        positions.size == limit
+          and every position in positions { ranks_above(scores, position, other) }
+      }
+    }
+}
+
+spec fn ranks_above(scores: [Int], a: Int, b: Int) -> Bool {
+  require 0 <= a < scores.size and 0 <= b < scores.size
+
+  scores[a] > scores[b] or (scores[a] == scores[b] and a < b)
+}
