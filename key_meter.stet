@@ -1,6 +1,6 @@
 // Measures the disorder of a stream whose keys can only be compared.
 import ./measures/count { Count }
-import ./measures/profile { Profile, displaced_up_to, is_profile }
+import ./measures/profile { Profile, displaced_up_to, displacements, is_profile }
 import ./measures/runs { are_runs }
 import ./measures/share { Share, items_in, makes_up }
 import ./measures/tally { Tally, up_to }
@@ -113,15 +113,15 @@ pub fn KeyMeter.most_displaced(self) -> List<Displaced<K>> {
 // order. Such a buffer releases its smallest key whenever it holds more items than its capacity, so
 // it catches an item just when the item's displacement is no more than that.
 pub fn KeyMeter.capacity_for(self, share: Share) -> Count {
-  claim if @is_valid() and result is :exactly(enough) { would_do(@seen(), enough, share) }
-  claim if @is_valid() and @totals.beyond_window == 0 { result is :exactly(_) }
-  claim if @is_valid() and would_do(@seen(), 0, share) { result == :exactly(0) }
-  claim if @is_valid() {
-    every smaller in 0..result.lower_bound() { not would_do(@seen(), smaller, share) }
-  }
+  claim if @is_valid() { is_capacity(result, @seen(), @window_size(), share) }
 
   needed = items_in(share, @totals.items)
   capacity = @lower_bounds.smallest_limit(needed)
+
+  // A smaller capacity falls short even if no item is more displaced than its lower bound says.
+  prove every smaller: u64 {
+    if smaller < capacity { up_to(@lower_bounds.values, smaller) < needed }
+  }
 
   // An item that reached beyond the window may have needed any capacity, so it can't be counted on.
   is_enough = @exact_displacements.count_up_to(capacity) >= needed
@@ -152,6 +152,8 @@ pub spec fn KeyMeter.is_valid(self) -> Bool {
 }
 
 spec fn KeyMeter.has_true_examples(self) -> Bool {
+  opaque
+
   @worst.is_valid()
     and @worst.scores() == known_displacements(@seen(), @window_size())
     and every entry in @worst.entries {
@@ -172,7 +174,21 @@ spec fn KeyMeter.has_true_tallies(self) -> Bool {
     }
 }
 
-pub spec fn would_do<K: Ordered>(keys: [K], capacity: Int, share: Share) -> Bool {
+// No smaller capacity would do, and an exact one would. It's exact at least when no item reached
+// beyond the window, and when no buffer is needed.
+pub spec fn is_capacity<K: Ordered>(
+  capacity: Count,
+  keys: [K],
+  window: Size,
+  share: Share,
+) -> Bool {
+  (every smaller in 0..capacity.lower_bound() { not would_do(keys, smaller, share) })
+    and (if capacity is :exactly(enough) { would_do(keys, enough, share) })
+    and (if displacements(keys, window).beyond_window == 0 { capacity is :exactly(_) })
+    and (if would_do(keys, 0, share) { capacity == :exactly(0) })
+}
+
+spec fn would_do<K: Ordered>(keys: [K], capacity: Int, share: Share) -> Bool {
   makes_up(displaced_up_to(keys, capacity), share, keys.size)
 }
 

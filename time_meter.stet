@@ -1,9 +1,12 @@
 // Measures a stream of timestamps: all that a KeyMeter does, and lateness too. An item's lateness
 // is how far it trails the greatest timestamp before it.
-import ./key_meter { Displaced, Item, KeyMeter, default_examples, default_window }
+import ./key_meter {
+  Displaced, Item, KeyMeter, are_most_displaced, default_examples, default_window, is_capacity,
+}
 import ./measures/count { Count }
-import ./measures/lateness { Lateness, caught_by }
-import ./measures/profile { Profile }
+import ./measures/lateness { Lateness, caught_by, is_lateness }
+import ./measures/profile { Profile, is_profile }
+import ./measures/runs { are_runs }
 import ./measures/share { Share, makes_up }
 import ./measures/worst { Worst }
 import ./report
@@ -48,6 +51,8 @@ pub fn TimeMeter.new(
 ) -> TimeMeter<T> {
   require resolution >= 0
   claim result.ticks_seen().size == 0 and result.step() == max(T.ticks_in(resolution), 1)
+  claim result.is_valid() and result.seen().size == 0
+  claim result.window_size() == window and result.example_limit() == examples
 
   // Steps of one tick are exact.
   ticks_per_step = max(T.ticks_in(resolution), 1)
@@ -62,6 +67,11 @@ pub fn TimeMeter.new(
 // find the item again if it's among the worst.
 pub fn TimeMeter.add(edit self, time: T, label: Str = "") -> ignorable T.Span {
   claim @ticks_seen() == (old self).ticks_seen() + [time.ticks()] and @step() == (old self).step()
+  claim @seen() == (old self).seen() + [time]
+  claim @window_size() == (old self).window_size()
+    and @example_limit() == (old self).example_limit()
+  claim if (old self).is_valid() { @is_valid() }
+  claim is_lateness(T.ticks_in(result), (old self).ticks_seen(), time.ticks())
 
   position = @profile().items
   _ = @keys.add_ordered(time, label)
@@ -81,11 +91,23 @@ pub fn TimeMeter.add(edit self, time: T, label: Str = "") -> ignorable T.Span {
   span
 }
 
-pub fn TimeMeter.profile(self) -> Profile { @keys.profile() }
+pub fn TimeMeter.profile(self) -> Profile {
+  claim if @is_valid() { is_profile(result, @seen(), @window_size()) }
+  claim if @is_valid() { are_runs(result.runs, @seen()) }
+
+  @keys.profile()
+}
 
 // These two return the worst item first, and the earliest first among equals.
 pub fn TimeMeter.most_late(self) -> List<Late<T>> { @worst.examples() }
-pub fn TimeMeter.most_displaced(self) -> List<Displaced<T>> { @keys.most_displaced() }
+
+pub fn TimeMeter.most_displaced(self) -> List<Displaced<T>> {
+  claim if @is_valid() {
+    are_most_displaced(result, @seen(), @window_size(), @example_limit())
+  }
+
+  @keys.most_displaced()
+}
 
 // Returns the smallest settings that would have caught this share of the items so far.
 pub fn TimeMeter.suggest(self, share: Share) -> Suggestion<T> {
@@ -100,6 +122,10 @@ pub fn TimeMeter.suggest(self, share: Share) -> Suggestion<T> {
     }
   }
 
+  claim result.share == share
+  claim if @is_valid() { result.items == seen.size }
+  claim if @is_valid() { is_capacity(result.capacity, @seen(), @window_size(), share) }
+
   delay = @lateness.delay_for(share)
   Suggestion {
     share,
@@ -113,6 +139,18 @@ pub fn TimeMeter.suggest(self, share: Share) -> Suggestion<T> {
 // Returns the profile, the worst items and the settings for this share, as lines of text.
 pub fn TimeMeter.report(self, share: Share) -> Text { report.of_times(self, share) }
 
-// The claims speak of every timestamp so far, and of the resolution, both in ticks.
+// The claims speak of every timestamp so far, and of the meter's settings. The step is the
+// resolution in ticks.
+pub spec fn TimeMeter.seen(self) -> [T] { @keys.seen() }
 pub spec fn TimeMeter.ticks_seen(self) -> [Int] { @lateness.times }
 pub spec fn TimeMeter.step(self) -> Int { @lateness.resolution }
+pub spec fn TimeMeter.window_size(self) -> Size { @keys.window_size() }
+pub spec fn TimeMeter.example_limit(self) -> Size { @keys.example_limit() }
+
+// The meter's parts have all seen the same stream. `new` and `add` keep this true.
+// KeyMeter.is_valid says why it isn't a claim on the type.
+pub spec fn TimeMeter.is_valid(self) -> Bool {
+  @keys.is_valid()
+    and @ticks_seen().size == @seen().size
+    and every at, time in @seen() { @ticks_seen()[at] == time.ticks() }
+}

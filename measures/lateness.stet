@@ -24,6 +24,12 @@ pub type Lateness {
     up_to(@steps.values, limit) == caught_by(@times, limit * @resolution)
   }
 
+// This is the furthest that the time trails any of the earlier ones, or 0 if it trails none.
+pub spec fn is_lateness(lateness: u64, earlier: [Int], time: Int) -> Bool {
+  (every ahead in earlier { ahead - time <= lateness })
+    and (lateness == 0 or any ahead in earlier { ahead - time == lateness })
+}
+
 // The number of items that trail no earlier item by more than the delay.
 pub spec fn caught_by(times: [Int], delay: Int) -> Int {
   claim 0 <= result <= times.size
@@ -45,8 +51,7 @@ pub fn Lateness.new(resolution: Resolution) -> Lateness { Lateness { resolution 
 // Records the next timestamp, and returns its lateness.
 pub fn Lateness.add(edit self, time: Int) -> u64 {
   claim @times == old @times + [time] and @resolution == old @resolution
-  claim every earlier in old @times { earlier - time <= result }
-  claim result == 0 or any earlier in old @times { earlier - time == result }
+  claim is_lateness(result, old @times, time)
 
   @greatest_time = max(@greatest_time, time)
   lateness = u64(i128(@greatest_time) - time)

@@ -57,6 +57,8 @@ pub fn record<K: Ordered + Copy + Owned>(
 // The profile is the one for these keys, as seen through a window of this capacity. Each of its
 // Counts is truthful, is exact unless an item reached beyond the window, and uses all that's known.
 pub spec fn is_profile<K: Ordered>(totals: Profile, keys: [K], capacity: Size) -> Bool {
+  opaque
+
   actual = displacements(keys, capacity)
   is_exact = actual.beyond_window == 0
 

@@ -63,6 +63,8 @@ fn RunCounts.lengthen(edit self) {
 
 // These are the runs of this stream.
 pub spec fn are_runs<K: Ordered>(runs: Runs, keys: [K]) -> Bool {
+  opaque
+
   actual = runs_in(keys)
 
   (runs.rises, runs.ties, runs.falls) == (actual.rises, actual.ties, actual.falls)
