@@ -166,26 +166,30 @@ spec fn KeyMeter.has_true_tallies(self) -> Bool {
   exact = @exact_displacements.values
   bounds = @lower_bounds.values
 
-  bounds.size == @totals.items
+  bounds == known_displacements(@seen(), @window_size())
     and up_to(exact, 0) == displaced_up_to(@seen(), 0)
-    and (@totals.beyond_window > 0 or exact == bounds)
+    and (displacements(@seen(), @window_size()).beyond_window > 0 or exact == bounds)
     and every limit: u64 {
       up_to(exact, limit) <= displaced_up_to(@seen(), limit) <= up_to(bounds, limit)
     }
 }
 
 // No smaller capacity would do, and an exact one would. It's exact at least when no item reached
-// beyond the window, and when no buffer is needed.
+// beyond the window, and when no buffer is needed. A lower bound covers all that the window can
+// tell.
 pub spec fn is_capacity<K: Ordered>(
   capacity: Count,
   keys: [K],
   window: Size,
   share: Share,
 ) -> Bool {
+  may_fit = known_displacements(keys, window).count(known => known <= capacity.lower_bound())
+
   (every smaller in 0..capacity.lower_bound() { not would_do(keys, smaller, share) })
     and (if capacity is :exactly(enough) { would_do(keys, enough, share) })
     and (if displacements(keys, window).beyond_window == 0 { capacity is :exactly(_) })
     and (if would_do(keys, 0, share) { capacity == :exactly(0) })
+    and makes_up(may_fit, share, keys.size)
 }
 
 spec fn would_do<K: Ordered>(keys: [K], capacity: Int, share: Share) -> Bool {
