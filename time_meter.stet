@@ -4,11 +4,11 @@ import ./key_meter {
   Displaced, Item, KeyMeter, are_most_displaced, default_examples, default_window, is_capacity,
 }
 import ./measures/count { Count }
-import ./measures/lateness { Lateness, caught_by, is_lateness }
+import ./measures/lateness { Lateness, caught_by, lateness_of, latenesses }
 import ./measures/profile { Profile, is_profile }
 import ./measures/runs { are_runs }
 import ./measures/share { Share, makes_up }
-import ./measures/worst { Worst }
+import ./measures/worst { Worst, are_worst }
 import ./report
 import ./timestamp { Timestamp }
 
@@ -71,7 +71,7 @@ pub fn TimeMeter.add(edit self, time: T, label: Str = "") -> ignorable T.Span {
   claim @window_size() == (old self).window_size()
     and @example_limit() == (old self).example_limit()
   claim if (old self).is_valid() { @is_valid() }
-  claim is_lateness(T.ticks_in(result), (old self).ticks_seen(), time.ticks())
+  claim result >= 0 and T.ticks_in(result) == lateness_of((old self).ticks_seen(), time.ticks())
 
   position = @profile().items
   _ = @keys.add_ordered(time, label)
@@ -85,6 +85,7 @@ pub fn TimeMeter.add(edit self, time: T, label: Str = "") -> ignorable T.Span {
       behind,
     })
   } else {
+    @worst.skip()
     @leader = Item { position, key: time, label }
   }
 
@@ -99,7 +100,17 @@ pub fn TimeMeter.profile(self) -> Profile {
 }
 
 // These two return the worst item first, and the earliest first among equals.
-pub fn TimeMeter.most_late(self) -> List<Late<T>> { @worst.examples() }
+pub fn TimeMeter.most_late(self) -> List<Late<T>> {
+  claim if @is_valid() {
+    are_worst(result.map(late => late.item.position), latenesses(@ticks_seen()), @example_limit())
+  }
+
+  claim if @is_valid() {
+    every late in result { is_in_stream(late, @seen(), @ticks_seen()) }
+  }
+
+  @worst.examples()
+}
 
 pub fn TimeMeter.most_displaced(self) -> List<Displaced<T>> {
   claim if @is_valid() {
@@ -152,5 +163,39 @@ pub spec fn TimeMeter.example_limit(self) -> Size { @keys.example_limit() }
 pub spec fn TimeMeter.is_valid(self) -> Bool {
   @keys.is_valid()
     and @ticks_seen().size == @seen().size
-    and every at, time in @seen() { @ticks_seen()[at] == time.ticks() }
+    and (every at, time in @seen() { @ticks_seen()[at] == time.ticks() })
+    and (if @leader is some(item) {
+      is_leader(item, @seen(), @seen().size)
+    } else {
+      @seen().size == 0
+    })
+    and @has_true_examples()
+}
+
+spec fn TimeMeter.has_true_examples(self) -> Bool {
+  @worst.is_valid()
+    and @worst.limit == @example_limit()
+    and @worst.scores() == latenesses(@ticks_seen())
+    and every entry in @worst.entries {
+      entry.position == entry.example.item.position
+        and is_in_stream(entry.example, @seen(), @ticks_seen())
+    }
+}
+
+// The example has the timestamp and the lateness of the item at its position, and names the item
+// that was leading then.
+spec fn is_in_stream<T: Timestamp>(late: Late<T>, times: [T], ticks: [Int]) -> Bool {
+  at = late.item.position
+  times.get(at) == late.item.key
+    and late.lateness >= 0
+    and latenesses(ticks).get(at) == T.ticks_in(late.lateness)
+    and is_leader(late.behind, times, at)
+}
+
+// Of the items before position `end`, this is the first that has the greatest timestamp.
+spec fn is_leader<T: Timestamp>(item: Item<T>, times: [T], end: Int) -> Bool {
+  0 <= item.position < end <= times.size
+    and times[item.position] == item.key
+    and (every at in 0..item.position { times[at] < item.key })
+    and every at in 0..end { times[at] <= item.key }
 }

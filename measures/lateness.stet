@@ -25,9 +25,20 @@ pub type Lateness {
   }
 
 // This is the furthest that the time trails any of the earlier ones, or 0 if it trails none.
-pub spec fn is_lateness(lateness: u64, earlier: [Int], time: Int) -> Bool {
-  (every ahead in earlier { ahead - time <= lateness })
-    and (lateness == 0 or any ahead in earlier { ahead - time == lateness })
+pub spec fn lateness_of(earlier: [Int], time: Int) -> Int {
+  claim result >= 0 and every ahead in earlier { ahead - time <= result }
+  claim result == 0 or any ahead in earlier { ahead - time == result }
+
+  last = earlier.last() else return 0
+  max(lateness_of(earlier[..earlier.size - 1], time), last - time)
+}
+
+pub spec fn latenesses(times: [Int]) -> [Int] {
+  claim result.size == times.size
+
+  time = times.last() else return []
+  earlier = times[..times.size - 1]
+  latenesses(earlier) + [lateness_of(earlier, time)]
 }
 
 // The number of items that trail no earlier item by more than the delay.
@@ -51,7 +62,7 @@ pub fn Lateness.new(resolution: Resolution) -> Lateness { Lateness { resolution 
 // Records the next timestamp, and returns its lateness.
 pub fn Lateness.add(edit self, time: Int) -> u64 {
   claim @times == old @times + [time] and @resolution == old @resolution
-  claim is_lateness(result, old @times, time)
+  claim result == lateness_of(old @times, time)
 
   @greatest_time = max(@greatest_time, time)
   lateness = u64(i128(@greatest_time) - time)

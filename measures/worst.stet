@@ -34,6 +34,15 @@ pub fn Worst.offer(edit self, position: Int, score: u64, make_example: fn() -> E
   }
 }
 
+// Counts an item that has nothing wrong with it, as offering a score of 0 would.
+pub fn Worst.skip(edit self) {
+  claim if (old self).is_valid() { @is_valid() }
+  claim @limit == old @limit and @scores() == (old self).scores() + [0]
+  claim identical(@entries, old @entries)
+
+  @history = proof_only(History { scores: @scores() + [0] })
+}
+
 pub fn Worst.examples(self) -> List<Example> { @entries.map(entry => entry.example) }
 
 // The score of every item so far, whether or not it was kept.
