@@ -217,7 +217,7 @@ spec fn is_in_stream<K: Ordered>(example: Displaced<K>, keys: [K], window: Size)
     and is_displacement(example.displacement, keys[..at], keys[at], window)
 }
 
-spec fn known_displacements<K: Ordered>(keys: [K], window: Size) -> [Int] {
+pub spec fn known_displacements<K: Ordered>(keys: [K], window: Size) -> [Int] {
   claim result.size == keys.size
 
   key = keys.last() else return []

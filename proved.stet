@@ -1,12 +1,20 @@
 // Laws about whole streams, stated on functions that use the meters as a caller would. This file is
 // only here for its proofs.
-import ./key_meter { KeyMeter }
+import ./key_meter { Displaced, KeyMeter, known_displacements }
 import ./measures/count { Count }
-import ./measures/lateness { caught_by }
-import ./measures/profile { Profile, displaced_up_to }
-import ./measures/runs { Order, RunCounts, Runs, never_rises }
+import ./measures/lateness { caught_by, latenesses }
+import ./measures/profile { Displacements, Profile, displaced_up_to, displacements }
+import ./measures/runs { Order, RunCounts, Runs, never_falls, never_rises }
 import ./measures/share { Share, makes_up }
-import ./time_meter { Suggestion, TimeMeter }
+import ./time_meter { Late, Suggestion, TimeMeter }
+import ./timestamp { Timestamp }
+
+pub data Findings<T: Timestamp> {
+  suggestion: Suggestion<T>,
+  profile: Profile,
+  most_late: List<Late<T>>,
+  most_displaced: List<Displaced<T>>,
+}
 
 pub fn delay_for_ints(times: [Int], share: Share, window: Size) -> u64 {
   claim makes_up(caught_by(times, result), share, times.size)
@@ -71,9 +79,57 @@ pub fn measure_sorted(keys: [Int], share: Share, window: Size) -> (Profile, Coun
     meter.add(key)
   }
 
-  proof sorted_has_none_displaced(keys)
+  proof sorted_has_none_displaced(keys, window)
   proof runs.sorted_is_one_run(keys)
   (meter.profile(), meter.capacity_for(share))
+}
+
+// The same goes for a TimeMeter, which also asks for no delay, whatever its resolution.
+fn measure_sorted_times<T: Timestamp>(
+  times: [T],
+  share: Share,
+  window: Size,
+  examples: Size,
+  resolution: T.Span,
+) -> Findings<T> {
+  require times.is_sorted() and resolution >= 0
+  claim result.suggestion.delay == 0 and result.suggestion.capacity == :exactly(0)
+  claim result.suggestion.caught == times.size and result.suggestion.items == times.size
+  claim result.profile.out_of_order == 0 and result.profile.runs.falls == 0
+  claim result.profile.inversions == :exactly(0)
+  claim result.profile.greatest_displacement == :exactly(0)
+  claim result.most_late.size == 0 and result.most_displaced.size == 0
+
+  meter = meter_of(times, window, examples, resolution)
+  proof sorted_has_none_displaced(times, window)
+  proof sorted_has_none_late(meter.ticks_seen())
+  Findings {
+    suggestion: meter.suggest(share),
+    profile: meter.profile(),
+    most_late: meter.most_late(),
+    most_displaced: meter.most_displaced(),
+  }
+}
+
+// A generic function is only proved for the types that it's called with.
+pub fn measure_sorted_ints(
+  times: [Int],
+  share: Share,
+  window: Size,
+  examples: Size,
+  resolution: u64,
+) -> Findings<Int> {
+  measure_sorted_times(times, share, window, examples, resolution)
+}
+
+pub fn measure_sorted_moments(
+  times: [Moment],
+  share: Share,
+  window: Size,
+  examples: Size,
+  resolution: Duration,
+) -> Findings<Moment> {
+  measure_sorted_times(times, share, window, examples, resolution)
 }
 
 pub fn order_of(keys: [Int]) -> Order {
@@ -102,6 +158,27 @@ pub fn repeat_key(edit meter: KeyMeter<Int>, key: Int) -> (Runs, Runs) {
   (before, meter.profile().runs)
 }
 
+// Every stream leaves a meter valid, so the claims on its methods apply to all of them.
+fn meter_of<T: Timestamp>(
+  times: [T],
+  window: Size,
+  examples: Size,
+  resolution: T.Span,
+) -> TimeMeter<T> {
+  claim result.is_valid() and result.seen() == times
+  claim result.window_size() == window and result.example_limit() == examples
+
+  var meter = TimeMeter<T>.new(window, examples, resolution)
+  for at, time in times {
+    invariant meter.is_valid() and meter.seen() == times[..at]
+    invariant meter.window_size() == window and meter.example_limit() == examples
+
+    meter.add(time)
+  }
+
+  meter
+}
+
 spec fn none_trails_by_more(times: [Int], delay: Int) -> Bool {
   every later in 0..times.size {
     every earlier in 0..later { times[earlier] - times[later] <= delay }
@@ -114,9 +191,21 @@ proof fn all_caught(times: [Int], delay: Int) {
   if times.size > 0 { all_caught(times[..times.size - 1], delay) }
 }
 
-proof fn sorted_has_none_displaced(keys: [Int]) {
-  require keys.is_sorted()
+proof fn sorted_has_none_displaced<K: Ordered>(keys: [K], window: Size) {
+  require never_falls(keys)
+  claim every key in keys { key <= keys[keys.size - 1] }
   claim displaced_up_to(keys, 0) == keys.size
+  claim displacements(keys, window) == Displacements {}
+  claim every known in known_displacements(keys, window) { known == 0 }
 
-  if keys.size > 0 { sorted_has_none_displaced(keys[..keys.size - 1]) }
+  if keys.size > 0 { sorted_has_none_displaced(keys[..keys.size - 1], window) }
+}
+
+proof fn sorted_has_none_late(times: [Int]) {
+  require never_falls(times)
+  claim every time in times { time <= times[times.size - 1] }
+  claim every lateness in latenesses(times) { lateness == 0 }
+  claim caught_by(times, 0) == times.size
+
+  if times.size > 0 { sorted_has_none_late(times[..times.size - 1]) }
 }
