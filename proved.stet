@@ -2,10 +2,11 @@
 // only here for its proofs.
 import ./key_meter { Displaced, KeyMeter, known_displacements }
 import ./measures/count { Count }
-import ./measures/lateness { caught_by, latenesses }
+import ./measures/lateness { caught_by, lateness_of, latenesses }
 import ./measures/profile { Displacements, Profile, displaced_up_to, displacements }
 import ./measures/runs { Order, RunCounts, Runs, never_falls, never_rises }
 import ./measures/share { Share, makes_up }
+import ./measures/window { greater_keys }
 import ./time_meter { Late, Suggestion, TimeMeter }
 import ./timestamp { Timestamp }
 
@@ -158,6 +159,51 @@ pub fn repeat_key(edit meter: KeyMeter<Int>, key: Int) -> (Runs, Runs) {
   (before, meter.profile().runs)
 }
 
+// These don't rest on how examples are ranked, or on ticks. An example's lateness is the gap
+// between the two timestamps that it shows, and no item is later than the first example.
+pub fn most_late_ints(
+  times: [Int],
+  window: Size,
+  examples: Size,
+  resolution: u64,
+) -> List<Late<Int>> {
+  claim every late in result { late.lateness == late.behind.key - late.item.key }
+  claim if examples > 0 { none_trails_by_more(times, result.first()?.lateness else 0) }
+
+  meter = meter_of(times, window, examples, resolution)
+  proof each_lateness(meter.ticks_seen())
+  meter.most_late()
+}
+
+pub fn most_late_moments(
+  times: [Moment],
+  window: Size,
+  examples: Size,
+  resolution: Duration,
+) -> List<Late<Moment>> {
+  spec micros = times.map(time => time.micros())
+
+  claim every late in result { late.lateness == late.behind.key - late.item.key }
+  claim if examples > 0 {
+    none_trails_by_more(micros, (result.first()?.lateness else 0s).micros())
+  }
+
+  meter = meter_of(times, window, examples, resolution)
+  proof each_lateness(meter.ticks_seen())
+  meter.most_late()
+}
+
+// If the window holds the whole stream, no item is more displaced than the first example.
+pub fn most_displaced_ints(keys: [Int], window: Size, examples: Size) -> List<Displaced<Int>> {
+  require window >= keys.size and examples > 0
+  claim every at, key in keys {
+    greater_keys(keys[..at], key) <= (result.first()?.displacement else :exactly(0)).lower_bound()
+  }
+
+  proof whole_window_knows_all(keys, window)
+  meter_of(keys, window, examples, 0).most_displaced()
+}
+
 // Every stream leaves a meter valid, so the claims on its methods apply to all of them.
 fn meter_of<T: Timestamp>(
   times: [T],
@@ -208,4 +254,19 @@ proof fn sorted_has_none_late(times: [Int]) {
   claim caught_by(times, 0) == times.size
 
   if times.size > 0 { sorted_has_none_late(times[..times.size - 1]) }
+}
+
+proof fn each_lateness(times: [Int]) {
+  claim every at, time in times { latenesses(times)[at] == lateness_of(times[..at], time) }
+
+  if times.size > 0 { each_lateness(times[..times.size - 1]) }
+}
+
+proof fn whole_window_knows_all<K: Ordered>(keys: [K], window: Size) {
+  require window >= keys.size
+  claim every at, key in keys {
+    known_displacements(keys, window)[at] == greater_keys(keys[..at], key)
+  }
+
+  if keys.size > 0 { whole_window_knows_all(keys[..keys.size - 1], window) }
 }
