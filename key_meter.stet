@@ -4,7 +4,7 @@ import ./measures/profile { Profile, displaced_up_to, displacements, is_profile 
 import ./measures/runs { are_runs }
 import ./measures/share { Share, items_in, makes_up }
 import ./measures/tally { Tally, up_to }
-import ./measures/window { Window, greater_keys, is_displacement, known_displacement }
+import ./measures/window { Window, is_displacement, known_displacement }
 import ./measures/worst { Worst, are_worst }
 import ./report
 

@@ -4,7 +4,7 @@ import ./key_meter { Displaced, KeyMeter, known_displacements }
 import ./measures/count { Count }
 import ./measures/lateness { caught_by, lateness_of, latenesses }
 import ./measures/profile { Displacements, Profile, displaced_up_to, displacements }
-import ./measures/runs { Order, RunCounts, Runs, never_falls, never_rises }
+import ./measures/runs { Order, RunCounts, never_falls, never_rises }
 import ./measures/share { Share, makes_up }
 import ./measures/window { greater_keys }
 import ./time_meter { Late, Suggestion, TimeMeter }
@@ -148,15 +148,16 @@ pub fn order_of(keys: [Int]) -> Order {
 }
 
 // In any stream, a key that equals the one before it is no fall, and starts no run of either kind.
-pub fn repeat_key(edit meter: KeyMeter<Int>, key: Int) -> (Runs, Runs) {
-  proved require meter.is_valid() and meter.seen().last() == key
-  claim succeeds and result.1.falls == result.0.falls
-  claim succeeds and result.1.rising.count == result.0.rising.count
-  claim succeeds and result.1.falling == RunCounts { ..result.0.falling, current: 0 }
+pub fn repeat_key(edit meter: KeyMeter<Int>, key: Int) {
+  spec was = (old meter).profile().runs
 
-  before = meter.profile().runs
+  proved require meter.is_valid() and meter.seen().last() == key
+  claim succeeds
+  claim meter.profile().runs.ties == was.ties + 1 and meter.profile().runs.falls == was.falls
+  claim meter.profile().runs.rising.count == was.rising.count
+  claim meter.profile().runs.falling == RunCounts { ..was.falling, current: 0 }
+
   meter.add(key)
-  (before, meter.profile().runs)
 }
 
 // These don't rest on how examples are ranked, or on ticks. An example's lateness is the gap
