@@ -133,6 +133,9 @@ pub fn TimeMeter.suggest(self, share: Share) -> Suggestion<T> {
     }
   }
 
+  // However coarse the resolution, nobody waits longer than the latest item needed.
+  claim T.ticks_in(result.delay) == 0 or caught_by(seen, T.ticks_in(result.delay) - 1) < seen.size
+
   claim result.share == share
   claim if @is_valid() { result.items == seen.size }
   claim if @is_valid() { is_capacity(result.capacity, @seen(), @window_size(), share) }

@@ -20,6 +20,7 @@ pub type Lateness {
   claim every time in @times { time <= @greatest_time }
   claim @greatest_time == Int.min_value() or @times.has(@greatest_time)
   claim caught_by(@times, @worst) == @items
+  claim @worst == 0 or caught_by(@times, @worst - 1) < @items
   claim every limit: u64 {
     up_to(@steps.values, limit) == caught_by(@times, limit * @resolution)
   }
@@ -82,6 +83,8 @@ pub fn Lateness.delay_for(self, share: Share) -> Delay {
       not makes_up(caught_by(@times, fewer * @resolution), share, @times.size)
     }
   }
+
+  claim result.ticks == 0 or caught_by(@times, result.ticks - 1) < @times.size
 
   steps = @steps.smallest_limit(items_in(share, @items))
 
