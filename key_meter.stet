@@ -33,6 +33,9 @@ pub type KeyMeter<K: Ordered + Copy + Owned> {
   lower_bounds: Tally = Tally.new(),
   exact_displacements: Tally = Tally.new(),
 }
+  claim every pub method {
+    if (old self).is_valid() { @is_valid() }
+  }
 
 // The meter remembers the last `window` keys, and up to `examples` of the worst items.
 pub fn KeyMeter.new(
@@ -138,10 +141,11 @@ pub spec fn KeyMeter.seen(self) -> [K] { @window.seen }
 pub spec fn KeyMeter.window_size(self) -> Size { @window.capacity }
 pub spec fn KeyMeter.example_limit(self) -> Size { @worst.limit }
 
-// The meter's counts agree with the keys that it has seen. `new` and `add` keep this true.
+// The meter's counts agree with the keys that it has seen. `new` makes this true, and every method
+// keeps it so.
 //
-// Don't make this a claim on the type, here or in Window or SortedBag. A user's program would then
-// have to prove it again for its own keys, which fails for text and floats.
+// Don't claim it of every value of the type, here or in Window, SortedBag or Worst. A user's
+// program would then have to prove it again for its own keys, which fails for text and floats.
 pub spec fn KeyMeter.is_valid(self) -> Bool {
   @window.is_valid()
     and @previous == @seen().last()

@@ -38,6 +38,9 @@ pub type TimeMeter<T: Timestamp> {
   // The first item that had the greatest timestamp so far.
   leader: Item<T>? = none,
 }
+  claim every pub method {
+    if (old self).is_valid() { @is_valid() }
+  }
 
 // Displacements are measured within the last `window` items, and lateness over the whole stream. Up
 // to `examples` of the worst items are kept for each.
@@ -161,8 +164,8 @@ pub spec fn TimeMeter.step(self) -> Int { @lateness.resolution }
 pub spec fn TimeMeter.window_size(self) -> Size { @keys.window_size() }
 pub spec fn TimeMeter.example_limit(self) -> Size { @keys.example_limit() }
 
-// The meter's parts have all seen the same stream. `new` and `add` keep this true.
-// KeyMeter.is_valid says why it isn't a claim on the type.
+// The meter's parts have all seen the same stream. KeyMeter.is_valid says why this isn't claimed of
+// every value of the type.
 pub spec fn TimeMeter.is_valid(self) -> Bool {
   @keys.is_valid()
     and @ticks_seen().size == @seen().size
