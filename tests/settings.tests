@@ -1,4 +1,4 @@
-import disorder { KeyMeter, TimeMeter }
+import disorder { Fraction, KeyMeter, Share, TimeMeter }
 
 // In these, the first key is the only one that the others should have come before.
 test "a KeyMeter remembers 10,000 keys by default" {
@@ -30,4 +30,13 @@ test "delays are exact by default" {
   var meter = TimeMeter<Moment>.new()
   for after in [1s, 1s - 1us, 0s] { meter.add(Moment.epoch() + after) }
   expect meter.suggest(0.5).delay == 1us
+}
+
+fn is_share(text: Str) -> Bool {
+  Fraction.read(text) is some(fraction) and Share.of(fraction) is not none
+}
+
+test "a share is from 0 to 1, with up to nine places" {
+  expect ["0", "0.999999999", "1"].all(text => is_share(text))
+  expect not is_share(each("-0.000000001", "1.000000001", "99", "0.9999999999"))
 }
