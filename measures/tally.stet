@@ -52,8 +52,10 @@ pub fn Tally.smallest_limit(self, needed: Int) -> u64 {
 
   var low: u64 = 0, high = @greatest
   while low < high {
-    // `high` is always enough, and nothing below `low` is.
+    // `high` is always enough.
     invariant low <= high and up_to(@values, high) >= needed
+
+    // Nothing below `low` is.
     invariant low == 0 or up_to(@values, low - 1) < needed
 
     middle = low + (high - low) / 2
