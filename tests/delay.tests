@@ -48,6 +48,7 @@ fn try_in_a_real_buffer(times: [Int], percent: Percent, resolution: u64) {
   expect would_do(times, suggestion.delay, percent)
 
   if suggestion.delay > 0 {
+    expect suggestion.delay % resolution == 0 or suggestion.delay == model.latenesses(times).max()
     expect not would_do(times, (suggestion.delay - 1).round_down(resolution), percent)
   }
 }
