@@ -73,13 +73,21 @@ A meter keeps its window, its examples, and a count for each distinct displaceme
 
 ## What's proved
 
-For every stream of Ints or Moments:
-- The delay catches at least the share that you asked for, and the number that it's said to catch is right.
-- No smaller delay would, or with a resolution, no smaller multiple of it.
+These hold for every stream that a `TimeMeter<Int>` or a `TimeMeter<Moment>` is given, with any settings. Those that apply to a KeyMeter hold for a `KeyMeter<Int>`. "Catches" is as defined above.
 
-For every stream of Ints, and every window:
-- A sorted stream, with or without ties, gets a delay of 0 when delays are exact. A KeyMeter finds none of it out of order, and gives a capacity of 0.
-- The displacement that a KeyMeter's `add` returns is a lower bound just when a greater key has left the window, and is then never too high. Otherwise it's the true one.
-- A KeyMeter's exact capacity catches the share. No capacity below the one that it gives would, even if that's a lower bound.
+- **The delay** catches at least the share that you asked for, and the counts of items and of those caught are right. No smaller delay would do, or with a resolution, no smaller multiple of it. It's never more than the worst lateness.
+- **The lateness** that `add` returns is the true one.
+- **A displacement** is the true one, unless a greater key has left the window. Just then it's a lower bound: the greater keys in the window plus one, which is never too high.
+- **The profile** has the true numbers of items, of those out of order and of those that reached beyond the window. Its inversions and greatest displacement are exact if no item reached beyond. Otherwise they're lower bounds: the sum and the greatest of what's known of each item.
+- **The runs** have the true counts and lengths. For Ints, a stream is rightly called sorted, reversed or mixed, and a key that equals the one before it is never a fall and starts no run.
+- **An exact capacity** catches the share. No capacity below the one that's given would, even if that's a lower bound. It's exact whenever no item reached beyond the window.
+- **The examples** are the worst items, worst first and earliest first among equals, with displacements ranked by what's known. An item that's in order is never one, and any other is only left out if the list is full of items that rank above it. Each has its item's position, key, and lateness or displacement, and a late one names the first item that had the timestamp which it trails.
+- **A sorted stream,** with or without ties, has nothing out of order, no fall and no examples, and gets a delay and a capacity of 0.
 
-In these, "catches" is as defined above. That real buffers catch just those items is only tested, by playing streams through them. So are runs, the rest of the profile, the worst examples, reports, other types of key, and a TimeMeter's displacements and capacity. The proofs cover calls that return: that no call panics is only tested, on up to a million items. A share's range, and that a resolution isn't negative, are checked at run time.
+The proofs cover calls that return, and stop at the values that those calls give. These are only tested:
+- That real buffers catch just the items that the definitions say, by playing streams through them.
+- Reports, labels, the default settings, and that a delay below the worst lateness is a multiple of the resolution.
+- Other types of key, and your own timestamps, apart from the two rules that your program proves of them.
+- That no call panics, on up to a million items.
+
+A share's range, and that a resolution isn't negative, are checked at run time.
