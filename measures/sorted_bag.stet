@@ -21,10 +21,7 @@ pub fn SortedBag.count_above(self, key: K) -> Int {
   if at == @chunks.size { return 0 }
 
   place = @chunks[at].partition_point(held => held <= key)
-  prove if @is_valid() {
-    @chunks[at].count(held => held > key) == @chunks[at].size - place
-  }
-
+  proof if @is_valid() { above_from(@chunks[at], place, key) }
   proof if @is_valid() { all_above(@chunks[at + 1..], key) }
   @chunks[at].size - place + @chunks[at + 1..].sum(chunk => chunk.size)
 }
@@ -100,4 +97,10 @@ spec fn rises<K: Ordered>(chunk: [K]) -> Bool {
 proof fn all_above<K: Ordered>(chunks: [List<K>], key: K) {
   require every chunk in chunks { chunk.all(held => held > key) }
   claim chunks.sum(chunk => chunk.count(held => held > key)) == chunks.sum(chunk => chunk.size)
+}
+
+proof fn above_from<K: Ordered>(chunk: [K], place: Int, key: K) {
+  require 0 <= place <= chunk.size
+  require every at, held in chunk { (held > key) == (at >= place) }
+  claim chunk.count(held => held > key) == chunk.size - place
 }
