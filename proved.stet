@@ -30,7 +30,7 @@ pub fn delay_for_ints(times: [Int], share: Share, window: Size) -> u64 {
 
   var meter = TimeMeter<Int>.new(window)
   for at, time in times {
-    invariant meter.ticks_seen() == times[..at] and meter.step() == 1
+    invariant meter.is_valid() and meter.ticks_seen() == times[..at] and meter.step() == 1
 
     meter.add(time)
   }

@@ -128,16 +128,18 @@ pub fn TimeMeter.suggest(self, share: Share) -> Suggestion<T> {
   spec seen = @ticks_seen()
 
   // The delay is enough, and no smaller multiple of the resolution is.
-  claim result.caught == caught_by(seen, T.ticks_in(result.delay))
+  claim if @is_valid() { result.caught == caught_by(seen, T.ticks_in(result.delay)) }
   claim makes_up(result.caught, share, seen.size)
   claim every steps: u64 {
-    if steps * @step() < T.ticks_in(result.delay) {
+    if @is_valid() and steps * @step() < T.ticks_in(result.delay) {
       not makes_up(caught_by(seen, steps * @step()), share, seen.size)
     }
   }
 
   // However coarse the resolution, nobody waits longer than the latest item needed.
-  claim T.ticks_in(result.delay) == 0 or caught_by(seen, T.ticks_in(result.delay) - 1) < seen.size
+  claim if @is_valid() and T.ticks_in(result.delay) > 0 {
+    caught_by(seen, T.ticks_in(result.delay) - 1) < seen.size
+  }
 
   claim result.share == share
   claim if @is_valid() { result.items == seen.size }

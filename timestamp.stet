@@ -8,12 +8,17 @@ pub trait Timestamp: Key + Ordered + Plain + Shown {
   ticks(self) -> Int uses nothing
     claim every other: Self { (self > other) == (result > other.ticks()) }
 
-  // The ticks are never more than the distance between two timestamps.
+  // The ticks are never more than the distance between two timestamps, so a Span needn't hold more.
   span_of(ticks: u64) -> Self.Span uses nothing
-    claim Self.ticks_in(result) == ticks
+    claim if is_within_reach<Self>(ticks) { Self.ticks_in(result) == ticks }
 
   // The span is never negative.
   ticks_in(span: Self.Span) -> u64 uses nothing
+}
+
+// Some two timestamps are at least this many ticks apart.
+pub spec fn is_within_reach<T: Timestamp>(ticks: Int) -> Bool {
+  ticks == 0 or any later: T, earlier: T { ticks <= later.ticks() - earlier.ticks() }
 }
 
 // An Int can be in any unit, or be a sequence number. Its spans are in the same unit.

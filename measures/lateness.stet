@@ -21,6 +21,7 @@ pub type Lateness {
   claim @greatest_time == Int.min_value() or @times.has(@greatest_time)
   claim caught_by(@times, @worst) == @items
   claim @worst == 0 or caught_by(@times, @worst - 1) < @items
+  claim @worst == 0 or any time in @times { @worst <= @greatest_time - time }
   claim every limit: u64 {
     up_to(@steps.values, limit) == caught_by(@times, limit * @resolution)
   }
@@ -85,6 +86,8 @@ pub fn Lateness.delay_for(self, share: Share) -> Delay {
   }
 
   claim result.ticks == 0 or caught_by(@times, result.ticks - 1) < @times.size
+  claim result.ticks == 0
+    or any later in @times, earlier in @times { result.ticks <= later - earlier }
 
   steps = @steps.smallest_limit(items_in(share, @items))
 
