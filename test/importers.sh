@@ -71,6 +71,8 @@ check_timestamp refused "spans that just don't fit" '{ count: i16 = 0 } where -1
   'Int(@count)' u8 'u8.wrap(ticks)' 'u64(span)'
 check_timestamp refused "spans that are only wrong between two distances" '{ ten: u8 = 0 }' \
   'Int(@ten) * 10' u64 'ticks / 10' 'span * 10'
+check_timestamp refused "spans that wrap below 0" "$count" 'Int(@count)' \
+  i32 'i32.wrap(ticks)' 'u64(u32.wrap(span))'
 
 # The meters' own claims can't be proved for these keys, so a program mustn't be asked to.
 cat >src/main.stet <<'END'
