@@ -71,6 +71,12 @@ check_timestamp refused "spans that just don't fit" '{ count: i16 = 0 } where -1
   'Int(@count)' u8 'u8.wrap(ticks)' 'u64(span)'
 check_timestamp refused "spans that are only wrong between two distances" '{ ten: u8 = 0 }' \
   'Int(@ten) * 10' u64 'ticks / 10' 'span * 10'
+
+# A caller compares spans, so they have to start at 0 and grow with the ticks.
+check_timestamp refused "spans that start at 1" "$count" 'Int(@count)' u64 'ticks + 1' 'span - 1'
+check_timestamp refused "negated spans" "$count" 'Int(@count)' Int '-Int(ticks)' 'u64(span.abs())'
+check_timestamp refused "spans out of order" '{ count: u8 = 0 }' 'Int(@count)' \
+  u8 'u8.wrap(ticks) *% 255' 'u64(span *% 255)'
 check_timestamp refused "spans that wrap below 0" "$count" 'Int(@count)' \
   i32 'i32.wrap(ticks)' 'u64(u32.wrap(span))'
 
