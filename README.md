@@ -57,7 +57,12 @@ Timecode is Timestamp {
 }
 ```
 
-A greater timestamp must have more ticks, and `ticks_in` must undo `span_of`. Your program's `stet prove` or release proves both for every value of your type. If it reports a claim in timestamp.stet, look for a missing limit, such as `frame < 25` here.
+Your program's `stet prove` or release has to prove three rules, the last two for every number of ticks up to the greatest distance between two of your timestamps:
+- A greater timestamp has more ticks.
+- `ticks_in` undoes `span_of`.
+- Spans start at 0 and grow with the ticks.
+
+If it reports a claim in timestamp.stet, look for a missing limit, such as `frame < 25` here, or a type of span that's too small.
 
 ## What it measures
 
@@ -87,7 +92,7 @@ These hold for every stream that a `TimeMeter<Int>` or a `TimeMeter<Moment>` is 
 The proofs cover calls that return, and stop at the values that those calls give. These are only tested:
 - That real buffers catch just the items that the definitions say, by playing streams through them.
 - Reports, labels, the default settings, and that a delay below the worst lateness is a multiple of the resolution.
-- Other types of key, and your own timestamps, apart from the two rules that your program proves of them.
+- Other types of key, and your own timestamps, apart from the three rules that your program proves of them.
 - That no call panics, on up to a million items.
 
 A share's range, and that a resolution isn't negative, are checked at run time.

@@ -11,6 +11,11 @@ pub trait Timestamp: Key + Ordered + Plain + Shown {
   // The ticks are never more than the distance between two timestamps, so a Span needn't hold more.
   span_of(ticks: u64) -> Self.Span uses nothing
     claim if is_within_reach<Self>(ticks) { Self.ticks_in(result) == ticks }
+    // A caller compares spans, so they start at 0 and grow with the ticks.
+    claim if is_within_reach<Self>(ticks) { result >= 0 and (result == 0) == (ticks == 0) }
+    claim every other: Self.Span {
+      if is_within_reach<Self>(ticks) and other >= result { Self.ticks_in(other) >= ticks }
+    }
 
   // The span is never negative.
   ticks_in(span: Self.Span) -> u64 uses nothing
