@@ -80,7 +80,7 @@ A meter keeps its window, its examples, and a count for each distinct displaceme
 
 These hold for every stream that a `TimeMeter<Int>` or a `TimeMeter<Moment>` is given, with any settings. Those that apply to a KeyMeter hold for a `KeyMeter<Int>`. "Catches" is as defined above.
 
-- **The delay** catches at least the share that you asked for, and the counts of items and of those caught are right. No smaller delay would do, or with a resolution, no smaller multiple of it. It's never more than the worst lateness.
+- **The delay** catches at least the share that you asked for, and the counts of items and of those caught are right. No smaller delay would do, or with a resolution, no smaller multiple of it. It's never more than the worst lateness, and if it's less, it's a multiple of the resolution.
 - **The lateness** that `add` returns is the true one.
 - **A displacement** is the true one, unless a greater key has left the window. Just then it's a lower bound: the greater keys in the window plus one, which is never too high.
 - **The profile** has the true numbers of items, of those out of order and of those that reached beyond the window. Its inversions and greatest displacement are exact if no item reached beyond. Otherwise they're lower bounds: the sum and the greatest of what's known of each item.
@@ -91,7 +91,7 @@ These hold for every stream that a `TimeMeter<Int>` or a `TimeMeter<Moment>` is 
 
 The proofs cover calls that return, and stop at the values that those calls give. These are only tested:
 - That real buffers catch just the items that the definitions say, by playing streams through them.
-- Reports, labels, the default settings, and that a delay below the worst lateness is a multiple of the resolution.
+- Reports, labels and the default settings.
 - Other types of key, and your own timestamps, apart from the three rules that your program proves of them.
 - That no call panics, on up to a million items.
 

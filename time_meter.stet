@@ -141,6 +141,9 @@ pub fn TimeMeter.suggest(self, share: Share) -> Suggestion<T> {
     caught_by(seen, T.ticks_in(result.delay) - 1) < seen.size
   }
 
+  // Only a delay that catches every item stops short of a multiple of the resolution.
+  claim if @is_valid() and result.caught < seen.size { T.ticks_in(result.delay) % @step() == 0 }
+
   claim result.share == share
   claim if @is_valid() { result.items == seen.size }
   claim if @is_valid() { is_capacity(result.capacity, @seen(), @window_size(), share) }

@@ -86,6 +86,7 @@ pub fn Lateness.delay_for(self, share: Share) -> Delay {
   }
 
   claim result.ticks == 0 or caught_by(@times, result.ticks - 1) < @times.size
+  claim result.ticks % @resolution == 0 or result.caught == @times.size
   claim result.ticks == 0
     or any later in @times, earlier in @times { result.ticks <= later - earlier }
 
