@@ -38,3 +38,17 @@ test "a real buffer needs that capacity" (
     :at_least(_) => expect keys.size > window + 1
   }
 }
+
+test "a capacity is exact just when the items that are known to fit make up the share" {
+  keys = List.filled_by(5, _ => each(0..4))
+  window = each(1..=3)
+  truth = model.displacements(keys)
+  for percent in [40, 60, 80, 100] {
+    capacity = capacity_for(keys, Fraction.units(percent * 10_000_000), window)
+    known_to_fit = List.filled_by(keys.size, at => at).count(at => {
+      truth[at] <= capacity.lower_bound() and not model.reaches_beyond(keys, at, window)
+    })
+
+    expect (capacity is :exactly(_)) == model.is_enough(known_to_fit, percent, keys.size)
+  }
+}

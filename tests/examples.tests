@@ -40,11 +40,11 @@ test "the most displaced have the greatest known displacements" (
   examples: SmallSize,
 ) {
   var meter = KeyMeter<Int>.new(window, examples)
-  known = keys.map(key => meter.add(key))
+  known = List.filled_by(keys.size, at => meter.add(keys[at], "#{at}"))
 
   worst = model.worst_positions(known.map(count => u64(count.lower_bound())), examples)
   expect meter.most_displaced() == worst.map(position => Displaced {
-    item: Item { position, key: Int(keys[position]) },
+    item: Item { position, key: Int(keys[position]), label: "#{position}" },
     displacement: known[position],
   })
 }
