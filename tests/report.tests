@@ -1,4 +1,5 @@
-import disorder { KeyMeter, TimeMeter }
+import disorder { Count, Fraction, Item, KeyMeter, Profile, RunCounts, TimeMeter }
+import ./model { Percent, SmallKey, SmallSize }
 
 test "an empty stream's report has no examples and asks for no buffer" {
   expect TimeMeter<Moment>.new().report(0.999) == """
@@ -68,4 +69,89 @@ test "a key or a label can't add a line or control a terminal" {
   meter.add("a\nforged", "{Char(u8(27))}[2J")
   text = meter.report(1)
   expect text.contains("forged") and not text.contains("\nforged") and not text.has(27)
+}
+
+test "nor can the label of a late item, or of the one that it trails" (label: Text) {
+  var meter = TimeMeter<Int>.new()
+  for time in [2, 1] { meter.add(time, "\n{label}{Char(u8(27))}") }
+  lines = meter.report(1).lines()
+  expect lines.size == 16 and not lines.any(line => line.chars.any(c => c.is_unsafe_to_print()))
+}
+
+// The words for a figure are tested above. These check that each line gives the right figure.
+fn section(text: Str, title: Str) -> List<Text> {
+  lines = text.lines()
+  start = lines.find_where(line => line.starts_with(title)) else return []
+  rest = lines[start + 1..]
+  end = rest.find_where(line => not line.starts_with("  ")) else rest.size
+  rest[..end].map(line => "{line.trim()}")
+}
+
+fn runs_text(runs: RunCounts) -> Text {
+  if runs.count == 0 { return "0" }
+  "{runs.count.with_commas()}, the longest of {runs.longest.with_noun("item")}"
+}
+
+fn profile_lines(profile: Profile) -> List<Text> {
+  [
+    "order: {profile.runs.order()}",
+    "out of order: {profile.out_of_order.with_commas()} of {profile.items.with_noun("item")}",
+    "rising runs: {runs_text(profile.runs.rising)}",
+    "falling runs: {runs_text(profile.runs.falling)}",
+    "inversions: {profile.inversions}",
+    "greatest displacement: {profile.greatest_displacement}",
+    "reached beyond the window: {profile.beyond_window.with_noun("item")}",
+  ]
+}
+
+fn capacity_line(capacity: Count) -> Text {
+  items = capacity.lower_bound().with_noun("item")
+  if capacity is :exactly(_) { return "capacity: {items}" }
+  "capacity: at least {items} (to be sure, use a larger window)"
+}
+
+fn name(item: Item<Int>) -> Text { "#{item.position} ({item.key})" }
+
+test "a report gives the figures that the meter does" (
+  stream: List<SmallKey>,
+  window: SmallSize,
+  percent: Percent,
+) {
+  var times = TimeMeter<Int>.new(window), keys = KeyMeter<Int>.new(window)
+  for key in stream {
+    times.add(key)
+    keys.add(key)
+  }
+
+  share = Fraction.units(percent * 10_000_000)
+  suggestion = times.suggest(share)
+  capacity = capacity_line(suggestion.capacity)
+  displaced = keys.most_displaced().map(example => {
+    "{name(example.item)} belongs before {example.displacement} of the earlier items"
+  })
+
+  of_keys = keys.report(share)
+  expect section(of_keys, "Profile:") == profile_lines(keys.profile())
+  expect section(of_keys, "Most displaced:") == displaced
+  expect section(of_keys, "To catch {percent}%:") == [capacity]
+
+  of_times = times.report(share)
+  caught = "{suggestion.caught.with_commas()} of {stream.size.with_noun("item")}"
+  spread = [50, 90, 99, 100].map(part => {
+    "{part}% within {times.suggest(Fraction.units(part * 10_000_000)).delay}"
+  })
+
+  expect section(of_times, "Profile:")
+    == profile_lines(times.profile()) + ["lateness: {spread.join(", ")}"]
+  expect section(of_times, "Most late:") == times.most_late()
+    .map(late => "{name(late.item)} is {late.lateness} behind {name(late.behind)}")
+  expect section(of_times, "Most displaced:") == displaced
+  expect section(of_times, "To catch {percent}%, use either:")
+    == ["delay: {suggestion.delay}, which catches {caught}", capacity]
+}
+
+test "a report's delay isn't rounded down" {
+  var meter = TimeMeter<Moment>.new()
+  for after in [1h + 1us, 0s] { meter.add(Moment.epoch() + after) }
+  expect meter.report(1).contains("delay: 3600.000001s,")
 }
