@@ -42,7 +42,7 @@ A share is an exact decimal from 0 to 1, with up to nine places. To read one fro
 
 ## Your own timestamps
 
-A TimeMeter takes any ordered type that's a `Timestamp`. Say how many whole ticks a value has, and how ticks convert to and from the type that you want for delays:
+A TimeMeter takes any ordered type that's a `Timestamp`. Only a type of your own can be made one, so convert a u32 or a Duration to an Int, or wrap it. Say how many whole ticks a value has, and how ticks convert to and from the type that you want for delays:
 
 ```stet
 import local/disorder { Timestamp }
@@ -69,12 +69,17 @@ If it reports a claim in timestamp.stet, look for a missing limit, such as `fram
 - A **rising run** goes on until a key falls. A **falling run** is two or more keys, each less than the one before. Equal keys are never disorder.
 - An item's **displacement** is how many earlier items have a greater key. It's `:exactly(n)`, or `:at_least(n)` if one of those has left the window. **Inversions** are the sum of the displacements.
 - An item's **lateness** is how far it trails the greatest timestamp so far. It doesn't depend on the window.
-- The **delay** is for a buffer that holds each item until the greatest timestamp is that far past it. It catches the items whose lateness is no more than the delay.
+- The **delay** is for a buffer that holds each item until the greatest timestamp is that far past it, and turns away one that arrives further behind than that. It catches the items whose lateness is no more than the delay.
 - The **capacity** is for another kind of buffer, which releases its smallest key whenever it holds more than that many items. It catches the items whose displacement is no more than the capacity. It may be a lower bound too.
 
 The settings describe the items that were seen, and later ones may be worse. If you're choosing a sort, a few long runs suit a merge sort that uses runs, and few inversions suit an insertion sort.
 
-A meter keeps its window, its examples, and a count for each distinct displacement and lateness. With fine timestamps on an endless feed, that last part keeps growing and slows `suggest`, so pass a resolution such as `resolution: 1ms`. It then keeps at most one count for each millisecond of lateness, and rounds the delay up.
+## What it costs
+
+A meter keeps its window, up to twice as many examples as you asked for, and a count for each distinct displacement and lateness.
+- With fine timestamps on an endless feed, those counts keep growing and slow `suggest`, which reads them all, so pass a resolution such as `resolution: 1ms`. The meter then keeps at most one count for each millisecond of lateness, and rounds the delay up.
+- A resolution doesn't bound the memory after a timestamp that's far in the future. Every later item trails that one, each by its own amount, and the delay is as long. Ten million such items took 360 MB, so leave out timestamps that can't be right.
+- A very large window slows `add` on a very scrambled stream. Ten million shuffled Ints took 2 s with the default window, and 30 s with one that held them all.
 
 ## What's proved
 
@@ -84,15 +89,15 @@ These hold for every stream that a `TimeMeter<Int>` or a `TimeMeter<Moment>` is 
 - **The lateness** that `add` returns is the true one.
 - **A displacement** is the true one, unless a greater key has left the window. Just then it's a lower bound: the greater keys in the window plus one, which is never too high.
 - **The profile** has the true numbers of items, of those out of order and of those that reached beyond the window. Its inversions and greatest displacement are exact if no item reached beyond. Otherwise they're lower bounds: the sum and the greatest of what's known of each item.
-- **The runs** have the true counts and lengths. For Ints, a stream is rightly called sorted, reversed or mixed, and a key that equals the one before it is never a fall and starts no run.
+- **The runs** have the true counts and lengths. For Ints, a stream is rightly called sorted, reversed or mixed, and a key that equals the one before it is never a fall, and adding it leaves the numbers of runs as they were.
 - **An exact capacity** catches the share. No capacity below the one that's given would, even if that's a lower bound. It's exact whenever no item reached beyond the window.
 - **The examples** are the worst items, worst first and earliest first among equals, with displacements ranked by what's known. An item that's in order is never one, and any other is only left out if the list is full of items that rank above it. Each has its item's position, key, and lateness or displacement, and a late one names the first item that had the timestamp which it trails.
 - **A sorted stream,** with or without ties, has nothing out of order, no fall and no examples, and gets a delay and a capacity of 0.
 
 The proofs cover calls that return, and stop at the values that those calls give. These are only tested:
-- That real buffers catch just the items that the definitions say, by playing streams through them.
+- That real buffers catch as many items as the definitions say, by playing streams through them.
 - Reports, labels and the default settings.
-- Other types of key, and your own timestamps, apart from the three rules that your program proves of them.
-- That no call panics, on up to a million items.
+- Other types of key, and your own timestamps, apart from the three rules that your program proves of them. A script checks that right and wrong timestamps are accepted and refused.
+- That no call panics, on up to a million items, and that no setting makes 300,000 items slow.
 
 A share's range, and that a resolution isn't negative, are checked at run time.
