@@ -165,7 +165,7 @@ pub fn TimeMeter.report(self, share: Share) -> Text { report.of_times(self, shar
 // resolution in ticks.
 pub spec fn TimeMeter.seen(self) -> [T] { @keys.seen() }
 pub spec fn TimeMeter.ticks_seen(self) -> [Int] { @lateness.times }
-pub spec fn TimeMeter.step(self) -> Int { @lateness.resolution }
+pub spec fn TimeMeter.step(self) -> Int { @lateness.spread.resolution }
 pub spec fn TimeMeter.window_size(self) -> Size { @keys.window_size() }
 pub spec fn TimeMeter.example_limit(self) -> Size { @keys.example_limit() }
 

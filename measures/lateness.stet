@@ -1,30 +1,16 @@
-// Follows how far each timestamp trails the greatest one before it, in plain ticks. A lateness is a
-// u64, which holds the distance between any two Ints.
-import ./share { Share, items_in, makes_up }
-import ./tally { Tally, up_to }
-
-pub type Resolution = u64 where it >= 1
+// Follows how far each timestamp trails the greatest one before it, in plain ticks.
+import ./share { Share, makes_up }
+import ./spread { Delay, Resolution, Spread, within }
 
 pub type Lateness {
-  pub readonly resolution: Resolution,
-  items: Int = 0,
   greatest_time: Int = Int.min_value(),
-  worst: u64 = 0,
-
-  // Each item's lateness in steps of the resolution. It's rounded up, so that a delay errs on the
-  // side of catching the item.
-  steps: Tally = Tally.new(),
+  pub readonly spread: Spread,
   pub readonly times: ProofOnly<List<Int>> = proof_only([]),
 }
-  claim @items == @times.size and @steps.values.size == @items
+  claim @spread.latenesses == latenesses(@times)
   claim every time in @times { time <= @greatest_time }
   claim @greatest_time == Int.min_value() or @times.has(@greatest_time)
-  claim caught_by(@times, @worst) == @items
-  claim @worst == 0 or caught_by(@times, @worst - 1) < @items
-  claim @worst == 0 or any time in @times { @worst <= @greatest_time - time }
-  claim every limit: u64 {
-    up_to(@steps.values, limit) == caught_by(@times, limit * @resolution)
-  }
+  claim @spread.worst == 0 or any time in @times { @spread.worst <= @greatest_time - time }
 
 // This is the furthest that the time trails any of the earlier ones, or 0 if it trails none.
 pub spec fn lateness_of(earlier: [Int], time: Int) -> Int {
@@ -57,20 +43,25 @@ proof fn waiting_longer_loses_nothing(times: [Int], shorter: Int, longer: Int) {
   claim if shorter <= longer { caught_by(times, shorter) <= caught_by(times, longer) }
 }
 
-pub data Delay { ticks: u64, caught: Int }
+pub proof fn lateness_decides(times: [Int], delay: Int) {
+  about caught_by(times, delay)
+  claim if delay >= 0 { caught_by(times, delay) == within(latenesses(times), delay) }
 
-pub fn Lateness.new(resolution: Resolution) -> Lateness { Lateness { resolution } }
+  if times.size > 0 { lateness_decides(times[..times.size - 1], delay) }
+}
+
+pub fn Lateness.new(resolution: Resolution) -> Lateness {
+  Lateness { spread: Spread.new(resolution) }
+}
 
 // Records the next timestamp, and returns its lateness.
 pub fn Lateness.add(edit self, time: Int) -> u64 {
-  claim @times == old @times + [time] and @resolution == old @resolution
+  claim @times == old @times + [time] and @spread.resolution == old @spread.resolution
   claim result == lateness_of(old @times, time)
 
   @greatest_time = max(@greatest_time, time)
   lateness = u64(i128(@greatest_time) - time)
-  @items += 1
-  @worst = max(@worst, lateness)
-  @steps.add(lateness.ceil_div(@resolution))
+  @spread.add(lateness)
   @times = proof_only(@times + [time])
   lateness
 }
@@ -80,19 +71,15 @@ pub fn Lateness.delay_for(self, share: Share) -> Delay {
   claim result.caught == caught_by(@times, result.ticks)
   claim makes_up(result.caught, share, @times.size)
   claim every fewer: u64 {
-    if fewer * @resolution < result.ticks {
-      not makes_up(caught_by(@times, fewer * @resolution), share, @times.size)
+    if fewer * @spread.resolution < result.ticks {
+      not makes_up(caught_by(@times, fewer * @spread.resolution), share, @times.size)
     }
   }
 
   claim result.ticks == 0 or caught_by(@times, result.ticks - 1) < @times.size
-  claim result.ticks % @resolution == 0 or result.caught == @times.size
+  claim result.ticks % @spread.resolution == 0 or result.caught == @times.size
   claim result.ticks == 0
     or any later in @times, earlier in @times { result.ticks <= later - earlier }
 
-  steps = @steps.smallest_limit(items_in(share, @items))
-
-  // Rounding up may go past the worst lateness, and waiting longer than that catches nothing more.
-  ticks = if steps <= @worst / @resolution { steps * @resolution } else { @worst }
-  Delay { ticks, caught: @steps.count_up_to(steps) }
+  @spread.delay_for(share, ceiling: @spread.worst)
 }

@@ -1,0 +1,76 @@
+// Counts latenesses, in ticks, and finds the delay that would have caught a share of them. A
+// lateness is a u64, which holds the distance between any two Ints.
+import ./share { Share, items_in, makes_up }
+import ./tally { Tally, up_to }
+
+pub type Resolution = u64 where it >= 1
+
+pub type Spread {
+  pub readonly resolution: Resolution,
+  pub readonly items: Int = 0,
+  pub readonly worst: u64 = 0,
+
+  // Each lateness in steps of the resolution. It's rounded up, so that a delay errs on the side of
+  // catching the item.
+  steps: Tally = Tally.new(),
+  pub readonly latenesses: ProofOnly<List<Int>> = proof_only([]),
+}
+  claim @items == @latenesses.size and @steps.values.size == @items
+  claim is_worst(@worst, @latenesses)
+  claim every limit: u64 {
+    up_to(@steps.values, limit) == within(@latenesses, limit * @resolution)
+  }
+
+pub data Delay { ticks: u64, caught: Int }
+
+pub fn Spread.new(resolution: Resolution) -> Spread { Spread { resolution } }
+
+pub fn Spread.add(edit self, lateness: u64) {
+  claim @latenesses == old @latenesses + [lateness] and @resolution == old @resolution
+  claim @worst == max(old @worst, lateness)
+
+  @items += 1
+  @worst = max(@worst, lateness)
+  @steps.add(lateness.ceil_div(@resolution))
+  @latenesses = proof_only(@latenesses + [Int(lateness)])
+}
+
+// Returns the smallest delay, to the resolution, that would have caught this share of the items.
+// Rounding up stops at the ceiling, since waiting longer than that catches nothing more.
+pub fn Spread.delay_for(self, share: Share, ceiling: u64) -> Delay {
+  require ceiling >= @worst
+  claim is_delay_for(result.ticks, @latenesses, share, @resolution, ceiling)
+  claim result.caught == within(@latenesses, result.ticks)
+
+  steps = @steps.smallest_limit(items_in(share, @items))
+  ticks = if steps <= ceiling / @resolution { steps * @resolution } else { ceiling }
+  Delay { ticks, caught: @steps.count_up_to(steps) }
+}
+
+// The number of latenesses that a delay catches.
+pub spec fn within(latenesses: [Int], delay: Int) -> Int {
+  latenesses.count(lateness => lateness <= delay)
+}
+
+pub spec fn is_worst(worst: Int, latenesses: [Int]) -> Bool {
+  (every lateness in latenesses { lateness <= worst }) and (worst == 0 or latenesses.has(worst))
+}
+
+// The delay catches the share, and no smaller multiple of the step does. It's a multiple too,
+// unless it stopped at the ceiling.
+pub spec fn is_delay_for(
+  delay: Int,
+  latenesses: [Int],
+  share: Share,
+  step: Resolution,
+  ceiling: Int,
+) -> Bool {
+  makes_up(within(latenesses, delay), share, latenesses.size)
+    and (every fewer: u64 {
+      if fewer * step < delay {
+        not makes_up(within(latenesses, fewer * step), share, latenesses.size)
+      }
+    })
+    and 0 <= delay <= ceiling
+    and (delay % step == 0 or delay == ceiling)
+}
