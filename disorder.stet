@@ -15,6 +15,8 @@ import ./timestamp
 pub type TimeMeter<T: Timestamp> = time_meter.TimeMeter<T>
 pub type Suggestion<T: Timestamp> = time_meter.Suggestion<T>
 pub type Late<T: Timestamp> = time_meter.Late<T>
+pub type BySource<T: Timestamp> = time_meter.BySource<T>
+pub type SourceRow<T: Timestamp> = time_meter.SourceRow<T>
 pub trait Timestamp = timestamp.Timestamp
 
 pub type KeyMeter<K: Ordered + Copy + Owned> = key_meter.KeyMeter<K>

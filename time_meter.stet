@@ -4,10 +4,11 @@ import ./key_meter {
   Displaced, Item, KeyMeter, are_most_displaced, default_examples, default_window, is_capacity,
 }
 import ./measures/count { Count }
-import ./measures/lateness { Lateness, caught_by, lateness_of, latenesses }
+import ./measures/lateness { caught_by, lateness_of, latenesses }
 import ./measures/profile { Profile, is_profile }
 import ./measures/runs { are_runs }
 import ./measures/share { Share, makes_up }
+import ./measures/sources { Row, Sources }
 import ./measures/worst { Worst, are_worst }
 import ./report
 import ./timestamp { Timestamp }
@@ -30,9 +31,35 @@ pub data Suggestion<T: Timestamp> {
 // `behind` is the first item that had the timestamp which this one trails.
 pub data Late<T: Timestamp> { item: Item<T>, lateness: T.Span, behind: Item<T> }
 
+// What happens to one source's items, for some share.
+pub data SourceRow<T: Timestamp> {
+  name: Text,
+  items: Int,
+
+  // How many of them the delay that `suggest` gives doesn't catch.
+  lost: Int,
+
+  // The smallest delay on the whole feed that catches the share of this source's items.
+  needed: T.Span,
+
+  // The delay that `suggest` would give if this source's items were the whole feed.
+  alone: T.Span,
+
+  // How many items from other sources trail one of its items, as `Late.behind` has it.
+  ahead_of: Int,
+}
+
+pub data BySource<T: Timestamp> {
+  share: Share,
+  items: Int,
+
+  // These go by most lost, then by greatest needed, then by which source was seen first.
+  rows: List<SourceRow<T>>,
+}
+
 pub type TimeMeter<T: Timestamp> {
   keys: KeyMeter<T>,
-  lateness: Lateness,
+  sources: Sources,
   worst: Worst<Late<T>>,
 
   // The first item that had the greatest timestamp so far.
@@ -61,14 +88,15 @@ pub fn TimeMeter.new(
   ticks_per_step = max(T.ticks_in(resolution), 1)
   TimeMeter {
     keys: KeyMeter.new(window, examples),
-    lateness: Lateness.new(ticks_per_step),
+    sources: Sources.new(ticks_per_step),
     worst: Worst.new(examples),
   }
 }
 
 // Records the stream's next item, and returns its lateness. The label, such as an id, lets you
-// find the item again if it's among the worst.
-pub fn TimeMeter.add(edit self, time: T, label: Str = "") -> ignorable T.Span {
+// find the item again if it's among the worst. The source, such as a sensor or a partition, is for
+// `by_source`, and changes no other answer.
+pub fn TimeMeter.add(edit self, time: T, label: Str = "", source: Str = "") -> ignorable T.Span {
   claim @ticks_seen() == (old self).ticks_seen() + [time.ticks()] and @step() == (old self).step()
   claim @seen() == (old self).seen() + [time]
   claim @window_size() == (old self).window_size()
@@ -78,7 +106,7 @@ pub fn TimeMeter.add(edit self, time: T, label: Str = "") -> ignorable T.Span {
 
   position = @profile().items
   _ = @keys.add_ordered(time, label)
-  ticks = @lateness.add(time.ticks())
+  ticks = @sources.add(time.ticks(), source)
   span = T.span_of(ticks)
 
   if @leader is some(behind) and behind.key >= time {
@@ -148,7 +176,7 @@ pub fn TimeMeter.suggest(self, share: Share) -> Suggestion<T> {
   claim if @is_valid() { result.items == seen.size }
   claim if @is_valid() { is_capacity(result.capacity, @seen(), @window_size(), share) }
 
-  delay = @lateness.delay_for(share)
+  delay = @sources.feed.delay_for(share)
   Suggestion {
     share,
     delay: T.span_of(delay.ticks),
@@ -158,14 +186,31 @@ pub fn TimeMeter.suggest(self, share: Share) -> Suggestion<T> {
   }
 }
 
+// Says which sources are late, and what each one needs for this share of its items to be caught.
+pub fn TimeMeter.by_source(self, share: Share) -> BySource<T> {
+  found = @sources.findings(share)
+  BySource { share, items: @profile().items, rows: found.rows.map(row => row_in_spans<T>(row)) }
+}
+
+fn row_in_spans<T: Timestamp>(row: Row) -> SourceRow<T> {
+  SourceRow {
+    name: row.name,
+    items: row.items,
+    lost: row.lost,
+    needed: T.span_of(row.needed),
+    alone: T.span_of(row.alone),
+    ahead_of: row.ahead_of,
+  }
+}
+
 // Returns the profile, the worst items and the settings for this share, as lines of text.
 pub fn TimeMeter.report(self, share: Share) -> Text { report.of_times(self, share) }
 
 // The claims speak of every timestamp so far, and of the meter's settings. The step is the
 // resolution in ticks.
 pub spec fn TimeMeter.seen(self) -> [T] { @keys.seen() }
-pub spec fn TimeMeter.ticks_seen(self) -> [Int] { @lateness.times }
-pub spec fn TimeMeter.step(self) -> Int { @lateness.spread.resolution }
+pub spec fn TimeMeter.ticks_seen(self) -> [Int] { @sources.feed.times }
+pub spec fn TimeMeter.step(self) -> Int { @sources.feed.spread.resolution }
 pub spec fn TimeMeter.window_size(self) -> Size { @keys.window_size() }
 pub spec fn TimeMeter.example_limit(self) -> Size { @keys.example_limit() }
 

@@ -3,7 +3,7 @@ import ./share { Share, makes_up }
 import ./spread { Delay, Resolution, Spread, within }
 
 pub type Lateness {
-  greatest_time: Int = Int.min_value(),
+  pub readonly greatest_time: Int = Int.min_value(),
   pub readonly spread: Spread,
   pub readonly times: ProofOnly<List<Int>> = proof_only([]),
 }

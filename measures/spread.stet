@@ -47,6 +47,15 @@ pub fn Spread.delay_for(self, share: Share, ceiling: u64) -> Delay {
   Delay { ticks, caught: @steps.count_up_to(steps) }
 }
 
+// Counts the items that a delay catches. The steps can't tell that for every delay, but they can
+// for those that `delay_for` gives.
+pub fn Spread.caught_by(self, delay: u64) -> Int {
+  require delay % @resolution == 0 or delay >= @worst
+  claim result == within(@latenesses, delay)
+
+  @steps.count_up_to(delay.ceil_div(@resolution))
+}
+
 // The number of latenesses that a delay catches.
 pub spec fn within(latenesses: [Int], delay: Int) -> Int {
   latenesses.count(lateness => lateness <= delay)

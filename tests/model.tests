@@ -75,3 +75,67 @@ pub fn worst_positions(scores: [u64], limit: Size) -> List<Int> {
   positions = List.filled_by(scores.size, at => at).filter(at => scores[at] > 0)
   copy positions.sorted_by(at => (-i128(scores[at]), at)).first_items(limit)
 }
+
+// A feed is a list of items, each with its source's name and its timestamp.
+pub data Arrival { source: Text, time: Int }
+
+// A source's name, items, lost, needed, alone and ahead of.
+pub type Row = (Text, Int, Int, u64, u64, Int)
+
+// In the order that they were first seen.
+pub fn sources(feed: [Arrival]) -> List<Text> {
+  var names = List<Text>()
+  for item in feed { names.push_unique(item.source) }
+  names
+}
+
+pub fn times_from(feed: [Arrival], name: Str) -> List<Int> {
+  feed.filter(item => item.source == name).map(item => item.time)
+}
+
+fn worst_of(lates: [u64]) -> u64 { lates.max() else 0 }
+
+fn catches(delay: u64, lates: [u64], percent: Percent) -> Bool {
+  is_enough(lates.count(late => late <= delay), percent, lates.size)
+}
+
+// The smallest delay that will do is 0 or some item's lateness. It's rounded up to the step, and
+// stops at the worst of those.
+fn smallest_delay(lates: [u64], step: u64, will_do: fn(u64) -> Bool) -> u64 {
+  exact = (lates + [0]).filter(will_do).min() else panic("the worst lateness catches every item")
+  u64(min((i128(exact) + step - 1) / step * step, worst_of(lates)))
+}
+
+fn delay_for(lates: [u64], percent: Percent, step: u64) -> u64 {
+  smallest_delay(lates, step, delay => catches(delay, lates, percent))
+}
+
+// How far each of a source's items trails the whole feed.
+fn latenesses_from(feed: [Arrival], name: Str) -> List<u64> {
+  lates = latenesses(feed.map(item => item.time))
+  List.filled_by(feed.size, at => at).filter(at => feed[at].source == name).map(at => lates[at])
+}
+
+// The source of the item that this one trails, if it's late.
+fn source_ahead_of(feed: [Arrival], at: Int) -> Text? {
+  greatest = try feed[..at].map(item => item.time).max()
+  if greatest <= feed[at].time { return none }
+  (try feed.first_where(item => item.time == greatest)).source
+}
+
+pub fn rows(feed: [Arrival], percent: Percent, step: u64) -> List<Row> {
+  all = latenesses(feed.map(item => item.time))
+  names = sources(feed)
+  unsorted: List<Row> = names.map(name => {
+    lates = latenesses_from(feed, name)
+    lost = lates.count(late => late > delay_for(all, percent, step))
+    needed = smallest_delay(all, step, delay => catches(delay, lates, percent))
+    alone = delay_for(latenesses(times_from(feed, name)), percent, step)
+    ahead_of = List
+      .filled_by(feed.size, at => at)
+      .count(at => feed[at].source != name and source_ahead_of(feed, at) == name)
+    (name, lates.size, lost, needed, alone, ahead_of)
+  })
+
+  unsorted.sorted_by(row => (-row.2, -i128(row.3), names.find(row.0) else panic("it's a source")))
+}

@@ -1,0 +1,63 @@
+// Breaks a feed's lateness down by the sources that its items came from, in plain ticks.
+import ./lateness { Lateness }
+import ./share { Share }
+import ./spread { Resolution, Spread }
+
+pub type Sources {
+  pub readonly feed: Lateness,
+
+  // These are in the order that they were first seen.
+  by_name: Map<Text, Source> = Map(),
+
+  // The position in `by_name` of the source whose item was the first to have the greatest
+  // timestamp.
+  leader: Int = 0,
+}
+
+type Source {
+  // How far its items trail the whole feed, and how far they trail each other.
+  in_feed: Spread,
+  own: Lateness,
+  ahead_of: Int = 0,
+}
+
+pub data Row { name: Text, items: Int, lost: Int, needed: u64, alone: u64, ahead_of: Int }
+
+pub data Findings { rows: List<Row> }
+
+pub fn Sources.new(resolution: Resolution) -> Sources { Sources { feed: Lateness.new(resolution) } }
+
+// Records the next item, and returns its lateness in the whole feed.
+pub fn Sources.add(edit self, time: Int, name: Str) -> u64 {
+  resolution = @feed.spread.resolution
+  at = @by_name.position_or_insert(name, Source.new(resolution))
+  if time > @feed.greatest_time { @leader = at }
+
+  lateness = @feed.add(time)
+  if lateness > 0 and at != @leader { @by_name.value_at(@leader).ahead_of += 1 }
+
+  edit source = @by_name.value_at(at)
+  source.in_feed.add(lateness)
+  _ = source.own.add(time)
+  lateness
+}
+
+fn Source.new(resolution: Resolution) -> Source {
+  Source { in_feed: Spread.new(resolution), own: Lateness.new(resolution) }
+}
+
+pub fn Sources.findings(self, share: Share) -> Findings {
+  delay = @feed.delay_for(share).ticks
+  var rows = @by_name.map((name, source) => Row {
+    name,
+    items: source.in_feed.items,
+    lost: source.in_feed.items - source.in_feed.caught_by(delay),
+    needed: source.in_feed.delay_for(share, ceiling: @feed.spread.worst).ticks,
+    alone: source.own.delay_for(share).ticks,
+    ahead_of: source.ahead_of,
+  })
+
+  // The sort is stable, so equal rows stay in the order that their sources were first seen.
+  rows.sort_with((a, b) => (a.lost, a.needed) > (b.lost, b.needed))
+  Findings { rows }
+}

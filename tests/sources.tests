@@ -1,0 +1,117 @@
+import disorder { BySource, TimeMeter }
+import ./feeds {
+  SmallSource, fast_clock, meter_of, read_feed, share_of, slow_source, small_feed, ties, wide_feed,
+}
+import ./model { Arrival, Percent, Row, SmallKey, SmallSize }
+
+fn rows(found: BySource<Int>) -> List<Row> {
+  found.rows.map(row => (row.name, row.items, row.lost, row.needed, row.alone, row.ahead_of))
+}
+
+test "a fast clock makes the other source late" {
+  meter = meter_of(read_feed(fast_clock))
+  found = meter.by_source(1)
+  expect meter.suggest(1).delay == 99
+  expect rows(found) == [("a", 3, 0, 99, 0, 0), ("b", 3, 0, 0, 0, 2)]
+}
+
+test "a fast clock's delays are Durations if its timestamps are Moments" {
+  var meter = TimeMeter<Moment>.new()
+  for item in read_feed(fast_clock) {
+    meter.add(Moment.from_seconds(item.time), source: item.source)
+  }
+
+  found = meter.by_source(1)
+  expect meter.suggest(1).delay == 99s
+  expect found.rows.map(row => (row.name, row.items, row.lost, row.needed, row.alone, row.ahead_of))
+    == [("a", 3, 0, 99s, 0s, 0), ("b", 3, 0, 0s, 0s, 2)]
+}
+
+test "the feed's delay loses a small, slow source, whatever the window" {
+  meter = meter_of(read_feed(slow_source), window: each(0, 10_000))
+  most = meter.by_source(0.8)
+  expect meter.suggest(0.8).delay == 2 and meter.suggest(0.8).caught == 8
+  expect rows(most) == [("b", 2, 2, 25, 0, 0), ("a", 8, 0, 0, 0, 2)]
+
+  half = meter.by_source(0.5)
+  expect meter.suggest(0.5).delay == 0
+  expect rows(half) == [("b", 2, 2, 8, 0, 0), ("a", 8, 1, 0, 0, 2)]
+}
+
+test "a resolution rounds each delay up, as far as its own worst lateness" {
+  meter = meter_of(read_feed(slow_source), resolution: 10)
+  found = meter.by_source(1)
+  expect meter.suggest(1).delay == 25
+  expect rows(found) == [("b", 2, 0, 25, 0, 0), ("a", 8, 0, 10, 2, 2)]
+
+  expect meter.suggest(0.8).delay == 10
+  expect meter.by_source(0.8).rows.first_where(row => row.name == "b")?.lost == 1
+}
+
+test "a tie isn't late, and doesn't take the lead" {
+  found = meter_of(read_feed(ties)).by_source(1)
+  expect rows(found)
+    == [("c", 1, 0, 3, 0, 0), ("b", 2, 0, 1, 1, 1), ("a", 1, 0, 0, 0, 0), ("", 1, 0, 0, 0, 0)]
+}
+
+test "items that name no source share a row, whatever their labels" {
+  var meter = TimeMeter<Int>.new()
+  empty = meter.by_source(0.75)
+  expect empty.rows.is_empty()
+
+  for time in [10, 20, 17, 11] { meter.add(time, "item {time}") }
+  found = meter.by_source(0.75)
+  expect rows(found) == [("", 4, 1, 3, 3, 0)]
+}
+
+test "sources may be any distance apart" {
+  (first, last) = (Int.min_value(), Int.max_value())
+  resolution: u64 = each(1, 2, 1 << 63, u64.max_value())
+  meter = meter_of(read_feed("a:{first} b:{last} a:{first} b:{first}"), resolution: resolution)
+  far = u64.max_value()
+  expect rows(meter.by_source(1)) == [("a", 2, 0, far, 0, 0), ("b", 2, 0, far, far, 1)]
+}
+
+fn compare_with_model(feed: [Arrival], percent: Percent, window: Size, step: u64) {
+  meter = meter_of(feed, window, resolution: step)
+  found = meter.by_source(share_of(percent))
+  expect found.share == share_of(percent) and found.items == feed.size
+  expect rows(found) == model.rows(feed, percent, step)
+
+  expect found.rows.sum(row => row.items) == feed.size
+  expect found.rows.sum(row => row.lost) == feed.size - meter.suggest(share_of(percent)).caught
+}
+
+test "the findings agree with the model" (items: List<(SmallSource, Int)>, percent: Percent) {
+  compare_with_model(wide_feed(items), percent, 1, 1)
+}
+
+test "they agree with ties, steps and any window" (
+  items: List<(SmallSource, SmallKey)>,
+  percent: Percent,
+  window: SmallSize,
+  extra: SmallSize,
+) {
+  compare_with_model(small_feed(items), percent, window, u64(1 + extra))
+}
+
+test "they agree for any names" (feed: List<Arrival>, percent: Percent) {
+  compare_with_model(feed, percent, 1, 1)
+}
+
+test "sources change no other answer" (
+  items: List<(SmallSource, SmallKey)>,
+  percent: Percent,
+  window: SmallSize,
+  resolution: SmallSize,
+) {
+  var named = TimeMeter<Int>.new(window, resolution: u64(resolution))
+  var plain = TimeMeter<Int>.new(window, resolution: u64(resolution))
+  for (source, time) in items {
+    expect named.add(time, "id", source.text) == plain.add(time, "id")
+  }
+
+  expect named.suggest(share_of(percent)) == plain.suggest(share_of(percent))
+  expect named.profile() == plain.profile()
+  expect named.most_late() == plain.most_late() and named.most_displaced() == plain.most_displaced()
+}
