@@ -17,6 +17,7 @@ pub type Suggestion<T: Timestamp> = time_meter.Suggestion<T>
 pub type Late<T: Timestamp> = time_meter.Late<T>
 pub type BySource<T: Timestamp> = time_meter.BySource<T>
 pub type SourceRow<T: Timestamp> = time_meter.SourceRow<T>
+pub type Recommendation<T: Timestamp> = time_meter.Recommendation<T>
 pub trait Timestamp = timestamp.Timestamp
 
 pub type KeyMeter<K: Ordered + Copy + Owned> = key_meter.KeyMeter<K>

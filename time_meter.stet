@@ -9,6 +9,7 @@ import ./measures/profile { Profile, is_profile }
 import ./measures/runs { are_runs }
 import ./measures/share { Share, makes_up }
 import ./measures/sources { Row, Sources }
+import ./measures/spread { Delay }
 import ./measures/worst { Worst, are_worst }
 import ./report
 import ./timestamp { Timestamp }
@@ -49,12 +50,22 @@ pub data SourceRow<T: Timestamp> {
   ahead_of: Int,
 }
 
+// A delay, and how many of all the items it would have caught.
+pub data Recommendation<T: Timestamp> { delay: T.Span, caught: Int }
+
 pub data BySource<T: Timestamp> {
   share: Share,
   items: Int,
 
   // These go by most lost, then by greatest needed, then by which source was seen first.
   rows: List<SourceRow<T>>,
+
+  // The smallest delay on the whole feed that catches the share of every source's items.
+  fair: Recommendation<T>,
+
+  // The smallest delay that catches the share of all the items, if each source has a buffer of its
+  // own with that delay.
+  split: Recommendation<T>,
 }
 
 pub type TimeMeter<T: Timestamp> {
@@ -189,7 +200,17 @@ pub fn TimeMeter.suggest(self, share: Share) -> Suggestion<T> {
 // Says which sources are late, and what each one needs for this share of its items to be caught.
 pub fn TimeMeter.by_source(self, share: Share) -> BySource<T> {
   found = @sources.findings(share)
-  BySource { share, items: @profile().items, rows: found.rows.map(row => row_in_spans<T>(row)) }
+  BySource {
+    share,
+    items: @profile().items,
+    rows: found.rows.map(row => row_in_spans<T>(row)),
+    fair: delay_in_spans<T>(found.fair),
+    split: delay_in_spans<T>(found.split),
+  }
+}
+
+fn delay_in_spans<T: Timestamp>(delay: Delay) -> Recommendation<T> {
+  Recommendation { delay: T.span_of(delay.ticks), caught: delay.caught }
 }
 
 fn row_in_spans<T: Timestamp>(row: Row) -> SourceRow<T> {

@@ -1,10 +1,13 @@
 // Breaks a feed's lateness down by the sources that its items came from, in plain ticks.
 import ./lateness { Lateness }
 import ./share { Share }
-import ./spread { Resolution, Spread }
+import ./spread { Delay, Resolution, Spread }
 
 pub type Sources {
   pub readonly feed: Lateness,
+
+  // How far each item trails the earlier ones from its own source.
+  split: Spread,
 
   // These are in the order that they were first seen.
   by_name: Map<Text, Source> = Map(),
@@ -23,9 +26,11 @@ type Source {
 
 pub data Row { name: Text, items: Int, lost: Int, needed: u64, alone: u64, ahead_of: Int }
 
-pub data Findings { rows: List<Row> }
+pub data Findings { rows: List<Row>, fair: Delay, split: Delay }
 
-pub fn Sources.new(resolution: Resolution) -> Sources { Sources { feed: Lateness.new(resolution) } }
+pub fn Sources.new(resolution: Resolution) -> Sources {
+  Sources { feed: Lateness.new(resolution), split: Spread.new(resolution) }
+}
 
 // Records the next item, and returns its lateness in the whole feed.
 pub fn Sources.add(edit self, time: Int, name: Str) -> u64 {
@@ -38,7 +43,7 @@ pub fn Sources.add(edit self, time: Int, name: Str) -> u64 {
 
   edit source = @by_name.value_at(at)
   source.in_feed.add(lateness)
-  _ = source.own.add(time)
+  @split.add(source.own.add(time))
   lateness
 }
 
@@ -57,7 +62,14 @@ pub fn Sources.findings(self, share: Share) -> Findings {
     ahead_of: source.ahead_of,
   })
 
+  // A delay is enough for every source just when it's enough for the one that needs most.
+  fair = rows.map(row => row.needed).max() else 0
+
   // The sort is stable, so equal rows stay in the order that their sources were first seen.
   rows.sort_with((a, b) => (a.lost, a.needed) > (b.lost, b.needed))
-  Findings { rows }
+  Findings {
+    rows,
+    fair: Delay { ticks: fair, caught: @feed.spread.caught_by(fair) },
+    split: @split.delay_for(share, ceiling: @split.worst),
+  }
 }

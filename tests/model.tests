@@ -139,3 +139,29 @@ pub fn rows(feed: [Arrival], percent: Percent, step: u64) -> List<Row> {
 
   unsorted.sorted_by(row => (-row.2, -i128(row.3), names.find(row.0) else panic("it's a source")))
 }
+
+// These two return the delay, and how many of all the items it catches.
+pub fn fair(feed: [Arrival], percent: Percent, step: u64) -> (u64, Int) {
+  all = latenesses(feed.map(item => item.time))
+  by_source = sources(feed).map(name => latenesses_from(feed, name))
+  found = smallest_delay(all, step, delay => by_source.all(lates => catches(delay, lates, percent)))
+  (found, all.count(late => late <= found))
+}
+
+pub fn split(feed: [Arrival], percent: Percent, step: u64) -> (u64, Int) {
+  own = sources(feed).flat_map(name => latenesses(times_from(feed, name)))
+  found = delay_for(own, percent, step)
+  (found, own.count(late => late <= found))
+}
+
+// Plays a feed through one real watermark, and returns the items that it lets in.
+pub fn admitted_with_delay(feed: [Arrival], delay: u64) -> List<Arrival> {
+  var admitted = List<Arrival>(), watermark = i128.min_value()
+  for item in feed {
+    if item.time < watermark { continue }
+    watermark = max(watermark, i128(item.time) - delay)
+    admitted.push(item)
+  }
+
+  admitted
+}

@@ -8,11 +8,15 @@ fn rows(found: BySource<Int>) -> List<Row> {
   found.rows.map(row => (row.name, row.items, row.lost, row.needed, row.alone, row.ahead_of))
 }
 
+fn fair(found: BySource<Int>) -> (u64, Int) { (found.fair.delay, found.fair.caught) }
+fn split(found: BySource<Int>) -> (u64, Int) { (found.split.delay, found.split.caught) }
+
 test "a fast clock makes the other source late" {
   meter = meter_of(read_feed(fast_clock))
   found = meter.by_source(1)
   expect meter.suggest(1).delay == 99
   expect rows(found) == [("a", 3, 0, 99, 0, 0), ("b", 3, 0, 0, 0, 2)]
+  expect fair(found) == (99, 6) and split(found) == (0, 6)
 }
 
 test "a fast clock's delays are Durations if its timestamps are Moments" {
@@ -25,6 +29,8 @@ test "a fast clock's delays are Durations if its timestamps are Moments" {
   expect meter.suggest(1).delay == 99s
   expect found.rows.map(row => (row.name, row.items, row.lost, row.needed, row.alone, row.ahead_of))
     == [("a", 3, 0, 99s, 0s, 0), ("b", 3, 0, 0s, 0s, 2)]
+  expect found.fair.delay == 99s and found.fair.caught == 6
+  expect found.split.delay == 0s and found.split.caught == 6
 }
 
 test "the feed's delay loses a small, slow source, whatever the window" {
@@ -32,10 +38,12 @@ test "the feed's delay loses a small, slow source, whatever the window" {
   most = meter.by_source(0.8)
   expect meter.suggest(0.8).delay == 2 and meter.suggest(0.8).caught == 8
   expect rows(most) == [("b", 2, 2, 25, 0, 0), ("a", 8, 0, 0, 0, 2)]
+  expect fair(most) == (25, 10) and split(most) == (0, 9)
 
   half = meter.by_source(0.5)
   expect meter.suggest(0.5).delay == 0
   expect rows(half) == [("b", 2, 2, 8, 0, 0), ("a", 8, 1, 0, 0, 2)]
+  expect fair(half) == (8, 9)
 }
 
 test "a resolution rounds each delay up, as far as its own worst lateness" {
@@ -43,6 +51,7 @@ test "a resolution rounds each delay up, as far as its own worst lateness" {
   found = meter.by_source(1)
   expect meter.suggest(1).delay == 25
   expect rows(found) == [("b", 2, 0, 25, 0, 0), ("a", 8, 0, 10, 2, 2)]
+  expect fair(found) == (25, 10) and split(found) == (2, 10)
 
   expect meter.suggest(0.8).delay == 10
   expect meter.by_source(0.8).rows.first_where(row => row.name == "b")?.lost == 1
@@ -52,16 +61,18 @@ test "a tie isn't late, and doesn't take the lead" {
   found = meter_of(read_feed(ties)).by_source(1)
   expect rows(found)
     == [("c", 1, 0, 3, 0, 0), ("b", 2, 0, 1, 1, 1), ("a", 1, 0, 0, 0, 0), ("", 1, 0, 0, 0, 0)]
+  expect fair(found) == (3, 5) and split(found) == (1, 5)
 }
 
 test "items that name no source share a row, whatever their labels" {
   var meter = TimeMeter<Int>.new()
   empty = meter.by_source(0.75)
-  expect empty.rows.is_empty()
+  expect empty.rows.is_empty() and fair(empty) == (0, 0) and split(empty) == (0, 0)
 
   for time in [10, 20, 17, 11] { meter.add(time, "item {time}") }
   found = meter.by_source(0.75)
   expect rows(found) == [("", 4, 1, 3, 3, 0)]
+  expect fair(found) == (3, 3) and split(found) == (3, 3)
 }
 
 test "sources may be any distance apart" {
@@ -70,6 +81,7 @@ test "sources may be any distance apart" {
   meter = meter_of(read_feed("a:{first} b:{last} a:{first} b:{first}"), resolution: resolution)
   far = u64.max_value()
   expect rows(meter.by_source(1)) == [("a", 2, 0, far, 0, 0), ("b", 2, 0, far, far, 1)]
+  expect fair(meter.by_source(1)) == (far, 4) and split(meter.by_source(1)) == (far, 4)
 }
 
 fn compare_with_model(feed: [Arrival], percent: Percent, window: Size, step: u64) {
@@ -77,6 +89,8 @@ fn compare_with_model(feed: [Arrival], percent: Percent, window: Size, step: u64
   found = meter.by_source(share_of(percent))
   expect found.share == share_of(percent) and found.items == feed.size
   expect rows(found) == model.rows(feed, percent, step)
+  expect fair(found) == model.fair(feed, percent, step)
+  expect split(found) == model.split(feed, percent, step)
 
   expect found.rows.sum(row => row.items) == feed.size
   expect found.rows.sum(row => row.lost) == feed.size - meter.suggest(share_of(percent)).caught
@@ -97,6 +111,46 @@ test "they agree with ties, steps and any window" (
 
 test "they agree for any names" (feed: List<Arrival>, percent: Percent) {
   compare_with_model(feed, percent, 1, 1)
+}
+
+fn is_fair(feed: [Arrival], delay: u64, percent: Percent) -> Bool {
+  admitted = model.admitted_with_delay(feed, delay)
+  model.sources(feed).all(name => {
+    model.is_enough(
+      model.times_from(admitted, name).size,
+      percent,
+      model.times_from(feed, name).size,
+    )
+  })
+}
+
+fn caught_when_split(feed: [Arrival], delay: u64) -> Int {
+  model.sources(feed)
+    .sum(name => model.released_with_delay(model.times_from(feed, name), delay).size)
+}
+
+test "in real buffers, the fair and split delays are enough, and a step less isn't" (
+  items: List<(SmallSource, SmallKey)>,
+  percent: Percent,
+  extra: SmallSize,
+) {
+  (feed, step) = (small_feed(items), u64(1 + extra))
+  meter = meter_of(feed, resolution: step)
+  found = meter.by_source(share_of(percent))
+  expect found.split.delay <= meter.suggest(share_of(percent)).delay <= found.fair.delay
+
+  expect is_fair(feed, found.fair.delay, percent)
+  expect model.admitted_with_delay(feed, found.fair.delay).size == found.fair.caught
+  if found.fair.delay > 0 {
+    expect not is_fair(feed, (found.fair.delay - 1).round_down(step), percent)
+  }
+
+  expect caught_when_split(feed, found.split.delay) == found.split.caught
+  expect model.is_enough(found.split.caught, percent, feed.size)
+  if found.split.delay > 0 {
+    caught = caught_when_split(feed, (found.split.delay - 1).round_down(step))
+    expect not model.is_enough(caught, percent, feed.size)
+  }
 }
 
 test "sources change no other answer" (

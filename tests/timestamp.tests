@@ -48,6 +48,17 @@ test "Timecodes are measured as their ticks are" (
     == ints.most_late().map(late => (late.item.position, late.behind.position))
 }
 
+test "a source's delays are in the caller's own type" {
+  var meter = TimeMeter<Timecode>.new()
+  for (source, second) in [("a", 4), ("b", 2), ("b", 1)] {
+    meter.add(Timecode { second, frame: 0 }, source: source)
+  }
+
+  found = meter.by_source(1)
+  expect found.rows[0].needed == Frames(9) and found.rows[0].alone == Frames(3)
+  expect found.fair.delay == Frames(9) and found.split.delay == Frames(3)
+}
+
 fn accepts<T: Timestamp>(resolution: T.Span) -> Bool {
   tasks.isolated(() => { _ = TimeMeter<T>.new(resolution: resolution) }) catch _ { return false }
   true
