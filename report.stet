@@ -5,7 +5,7 @@ import ./measures/count { Count }
 import ./measures/profile { Profile }
 import ./measures/runs { RunCounts }
 import ./measures/share { Share }
-import ./time_meter { Late, TimeMeter }
+import ./time_meter { BySource, Late, SourceRow, TimeMeter }
 import ./timestamp { Timestamp }
 
 const percentiles: List<Share> = [0.5, 0.9, 0.99, 1]
@@ -21,9 +21,8 @@ pub fn of_keys<K: Ordered + Copy + Owned + Shown>(meter: KeyMeter<K>, share: Sha
 pub fn of_times<T: Timestamp>(meter: TimeMeter<T>, share: Share) -> Text {
   spread = percentiles.map(part => "{percent(part)} within {meter.suggest(part).delay}")
   suggestion = meter.suggest(share)
-  caught = "{suggestion.caught.with_commas()} of {suggestion.items.with_noun("item")}"
   settings = [
-    "delay: {suggestion.delay}, which catches {caught}",
+    delay_line("delay", suggestion.delay, suggestion.caught, suggestion.items),
     capacity_line(suggestion.capacity),
   ]
 
@@ -33,6 +32,22 @@ pub fn of_times<T: Timestamp>(meter: TimeMeter<T>, share: Share) -> Text {
     section("Most displaced", meter.most_displaced().map(displaced_line)),
     section("To catch {percent(share)}, use either", settings),
   ])
+}
+
+pub fn of_sources<T: Timestamp>(found: BySource<T>, row_limit: Size) -> Text {
+  var lines: List<Text> = [
+    delay_line("fair delay", found.fair.delay, found.fair.caught, found.items),
+    delay_line("split delay", found.split.delay, found.split.caught, found.items),
+  ]
+
+  shown = found.rows.first_items(row_limit)
+  lines += shown.map(source_line)
+  lines.push("left out: {(found.rows.size - shown.size).with_noun("row")}")
+  if found.most_ahead is some(row) {
+    lines.push("most ahead: {source_name(row.name)}, ahead of {row.ahead_of.with_noun("item")}")
+  }
+
+  section("By source, to catch {percent(found.share)}", lines)
 }
 
 // A section with no lines is left out.
@@ -74,6 +89,27 @@ fn displaced_line<K: Shown>(displaced: Displaced<K>) -> Text {
 fn describe_item<K: Shown>(item: Item<K>) -> Text {
   name = if item.label.is_empty() { "{item.key}" } else { "{item.label}, {item.key}" }
   "#{item.position} ({printf.replace_control_chars(name)})"
+}
+
+// The line doesn't start with the name, or a source could pass for one of the delays.
+fn source_line<T: Timestamp>(row: SourceRow<T>) -> Text {
+  figures = [
+    row.items.with_noun("item"),
+    "lost {row.lost.with_commas()}",
+    "needed {row.needed}",
+    "alone {row.alone}",
+    "ahead of {row.ahead_of.with_commas()}",
+  ]
+
+  "from {source_name(row.name)}: {figures.join(", ")}"
+}
+
+fn source_name(name: Str) -> Text {
+  if name.is_empty() { "(none)" } else { printf.replace_control_chars(name) }
+}
+
+fn delay_line<Span: Shown>(name: Str, delay: Span, caught: Int, items: Int) -> Text {
+  "{name}: {delay}, which catches {caught.with_commas()} of {items.with_noun("item")}"
 }
 
 fn capacity_line(capacity: Count) -> Text {

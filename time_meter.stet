@@ -66,6 +66,10 @@ pub data BySource<T: Timestamp> {
   // The smallest delay that catches the share of all the items, if each source has a buffer of its
   // own with that delay.
   split: Recommendation<T>,
+
+  // The source that's ahead of the most items, and the first seen among equals. It's none if no
+  // source is ahead of any.
+  most_ahead: SourceRow<T>?,
 }
 
 pub type TimeMeter<T: Timestamp> {
@@ -206,6 +210,7 @@ pub fn TimeMeter.by_source(self, share: Share) -> BySource<T> {
     rows: found.rows.map(row => row_in_spans<T>(row)),
     fair: delay_in_spans<T>(found.fair),
     split: delay_in_spans<T>(found.split),
+    most_ahead: found.most_ahead.map(row => row_in_spans<T>(row)),
   }
 }
 
@@ -224,8 +229,13 @@ fn row_in_spans<T: Timestamp>(row: Row) -> SourceRow<T> {
   }
 }
 
-// Returns the profile, the worst items and the settings for this share, as lines of text.
-pub fn TimeMeter.report(self, share: Share) -> Text { report.of_times(self, share) }
+// Returns the profile, the worst items and the settings for this share, as lines of text. With two
+// or more sources, it ends with a section on them.
+pub fn TimeMeter.report(self, share: Share) -> Text {
+  text = report.of_times(self, share)
+  if not @sources.has_several() { return text }
+  "{text}\n{report.of_sources(@by_source(share), row_limit: @worst.limit)}"
+}
 
 // The claims speak of every timestamp so far, and of the meter's settings. The step is the
 // resolution in ticks.

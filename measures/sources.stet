@@ -26,7 +26,7 @@ type Source {
 
 pub data Row { name: Text, items: Int, lost: Int, needed: u64, alone: u64, ahead_of: Int }
 
-pub data Findings { rows: List<Row>, fair: Delay, split: Delay }
+pub data Findings { rows: List<Row>, fair: Delay, split: Delay, most_ahead: Row? }
 
 pub fn Sources.new(resolution: Resolution) -> Sources {
   Sources { feed: Lateness.new(resolution), split: Spread.new(resolution) }
@@ -51,6 +51,8 @@ fn Source.new(resolution: Resolution) -> Source {
   Source { in_feed: Spread.new(resolution), own: Lateness.new(resolution) }
 }
 
+pub fn Sources.has_several(self) -> Bool { @by_name.size >= 2 }
+
 pub fn Sources.findings(self, share: Share) -> Findings {
   delay = @feed.delay_for(share).ticks
   var rows = @by_name.map((name, source) => Row {
@@ -65,11 +67,13 @@ pub fn Sources.findings(self, share: Share) -> Findings {
   // A delay is enough for every source just when it's enough for the one that needs most.
   fair = rows.map(row => row.needed).max() else 0
 
-  // The sort is stable, so equal rows stay in the order that their sources were first seen.
+  // Among equal rows, `max_by` and the sort both favor the source that was seen first.
+  most_ahead = copy rows.filter(row => row.ahead_of > 0).max_by(row => row.ahead_of)
   rows.sort_with((a, b) => (a.lost, a.needed) > (b.lost, b.needed))
   Findings {
     rows,
     fair: Delay { ticks: fair, caught: @feed.spread.caught_by(fair) },
     split: @split.delay_for(share, ceiling: @split.worst),
+    most_ahead,
   }
 }

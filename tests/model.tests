@@ -123,6 +123,12 @@ fn source_ahead_of(feed: [Arrival], at: Int) -> Text? {
   (try feed.first_where(item => item.time == greatest)).source
 }
 
+fn ahead_of(feed: [Arrival], name: Str) -> Int {
+  List
+    .filled_by(feed.size, at => at)
+    .count(at => feed[at].source != name and source_ahead_of(feed, at) == name)
+}
+
 pub fn rows(feed: [Arrival], percent: Percent, step: u64) -> List<Row> {
   all = latenesses(feed.map(item => item.time))
   names = sources(feed)
@@ -131,10 +137,7 @@ pub fn rows(feed: [Arrival], percent: Percent, step: u64) -> List<Row> {
     lost = lates.count(late => late > delay_for(all, percent, step))
     needed = smallest_delay(all, step, delay => catches(delay, lates, percent))
     alone = delay_for(latenesses(times_from(feed, name)), percent, step)
-    ahead_of = List
-      .filled_by(feed.size, at => at)
-      .count(at => feed[at].source != name and source_ahead_of(feed, at) == name)
-    (name, lates.size, lost, needed, alone, ahead_of)
+    (name, lates.size, lost, needed, alone, ahead_of(feed, name))
   })
 
   unsorted.sorted_by(row => (-row.2, -i128(row.3), names.find(row.0) else panic("it's a source")))
@@ -164,4 +167,13 @@ pub fn admitted_with_delay(feed: [Arrival], delay: u64) -> List<Arrival> {
   }
 
   admitted
+}
+
+pub fn most_ahead(feed: [Arrival]) -> (Text, Int)? {
+  var most: (Text, Int)? = none
+  for name in sources(feed) {
+    if ahead_of(feed, name) > (most?.1 else 0) { most = (name, ahead_of(feed, name)) }
+  }
+
+  most
 }

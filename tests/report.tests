@@ -1,5 +1,6 @@
 import disorder { Count, Fraction, Item, KeyMeter, Profile, RunCounts, TimeMeter }
-import ./model { Percent, SmallKey, SmallSize }
+import ./feeds { SmallSource, fast_clock, meter_of, read_feed, share_of, small_feed, ties }
+import ./model { Arrival, Percent, SmallKey, SmallSize }
 
 test "an empty stream's report has no examples and asks for no buffer" {
   expect TimeMeter<Moment>.new().report(0.999) == """
@@ -154,4 +155,92 @@ test "a report's delay isn't rounded down" {
   var meter = TimeMeter<Moment>.new()
   for after in [1h + 1us, 0s] { meter.add(Moment.epoch() + after) }
   expect meter.report(1).contains("delay: 3600.000001s,")
+}
+
+fn with_one_source(feed: [Arrival], source: Str) -> List<Arrival> {
+  feed.map(item => Arrival { ..item, source })
+}
+
+test "with two sources, a report ends with a section on them" {
+  feed = read_feed(fast_clock)
+  plain = meter_of(with_one_source(feed, ""), examples: 1).report(1)
+  expect meter_of(feed, examples: 1).report(1) == plain + "\n" + """
+    By source, to catch 100%:
+      fair delay: 99, which catches 6 of 6 items
+      split delay: 0, which catches 6 of 6 items
+      from a: 3 items, lost 0, needed 99, alone 0, ahead of 0
+      left out: 1 row
+      most ahead: b, ahead of 2 items
+    """
+}
+
+test "one source has no section, even if it has a name" {
+  feed = read_feed("a:10 a:20 a:17 a:11")
+  expect meter_of(feed).report(0.75) == meter_of(with_one_source(feed, "")).report(0.75)
+  expect not meter_of(feed).report(0.75).contains("source")
+}
+
+fn source_section(feed: Str, examples: Size) -> List<Text> {
+  section(meter_of(read_feed(feed), examples: examples).report(1), "By source")
+}
+
+test "the empty name is shown as (none)" {
+  expect source_section(ties, 5) == [
+    "fair delay: 3, which catches 5 of 5 items",
+    "split delay: 1, which catches 5 of 5 items",
+    "from c: 1 item, lost 0, needed 3, alone 0, ahead of 0",
+    "from b: 2 items, lost 0, needed 1, alone 1, ahead of 1",
+    "from a: 1 item, lost 0, needed 0, alone 0, ahead of 0",
+    "from (none): 1 item, lost 0, needed 0, alone 0, ahead of 0",
+    "left out: 0 rows",
+    "most ahead: b, ahead of 1 item",
+  ]
+
+  expect source_section(":2 a:1", 0).last() == "most ahead: (none), ahead of 1 item"
+}
+
+// b's row comes first, since it needs more.
+expect source_section("a:10 b:5 b:20 a:19", 0).last() == "most ahead: a, ahead of 1 item"
+
+// No source is ahead of another's items.
+expect source_section("a:10 a:5 b:20", 0).last() == "left out: 2 rows"
+
+test "a source's name can't add a line or control a terminal" (extra: Text) {
+  examples = each(1, 2)
+  feed = read_feed(fast_clock)
+  forged = feed.map(item => Arrival { ..item, source: "{item.source}\n{extra}{Char(u8(27))}" })
+  lines = meter_of(forged, examples: examples).report(1).lines()
+  expect lines.size == meter_of(feed, examples: examples).report(1).lines().size
+  expect not lines.any(line => line.chars.any(c => c.is_unsafe_to_print()))
+}
+
+fn shown(source: Str) -> Str {
+  if source == "" { "(none)" } else { source }
+}
+
+test "the section on sources gives the model's figures" (
+  items: List<(SmallSource, SmallKey)>,
+  examples: SmallSize,
+  percent: Percent,
+) {
+  feed = small_feed(items)
+  rows = model.rows(feed, percent, 1)
+  var wanted = meter_of(with_one_source(feed, ""), examples: examples).report(share_of(percent))
+  if rows.size >= 2 {
+    (fair, split) = (model.fair(feed, percent, 1), model.split(feed, percent, 1))
+    wanted += "\nBy source, to catch {percent}%:"
+    wanted += "\n  fair delay: {fair.0}, which catches {fair.1} of {feed.size} items"
+    wanted += "\n  split delay: {split.0}, which catches {split.1} of {feed.size} items"
+    for (source, count, lost, needed, alone, ahead_of) in rows.first_items(examples) {
+      wanted += "\n  from {shown(source)}: {count.with_noun("item")}, lost {lost}, "
+      wanted += "needed {needed}, alone {alone}, ahead of {ahead_of}"
+    }
+
+    wanted += "\n  left out: {max(rows.size - examples, 0).with_noun("row")}"
+    if model.most_ahead(feed) is some((source, count)) {
+      wanted += "\n  most ahead: {shown(source)}, ahead of {count.with_noun("item")}"
+    }
+  }
+
+  expect meter_of(feed, examples: examples).report(share_of(percent)) == wanted
 }

@@ -91,6 +91,8 @@ fn compare_with_model(feed: [Arrival], percent: Percent, window: Size, step: u64
   expect rows(found) == model.rows(feed, percent, step)
   expect fair(found) == model.fair(feed, percent, step)
   expect split(found) == model.split(feed, percent, step)
+  expect found.most_ahead.map(row => (row.name, row.ahead_of)) == model.most_ahead(feed)
+  if found.most_ahead is some(row) { expect found.rows.has(row) }
 
   expect found.rows.sum(row => row.items) == feed.size
   expect found.rows.sum(row => row.lost) == feed.size - meter.suggest(share_of(percent)).caught
