@@ -3,12 +3,13 @@
 import ./key_meter {
   Displaced, Item, KeyMeter, are_most_displaced, default_examples, default_window, is_capacity,
 }
+import ./measures/breakdown { Row }
 import ./measures/count { Count }
 import ./measures/lateness { caught_by, lateness_of, latenesses }
 import ./measures/profile { Profile, is_profile }
 import ./measures/runs { are_runs }
 import ./measures/share { Share, makes_up }
-import ./measures/sources { Row, Sources }
+import ./measures/sources { Sources }
 import ./measures/spread { Delay }
 import ./measures/worst { Worst, are_worst }
 import ./report

@@ -54,13 +54,20 @@ pub fn Lateness.new(resolution: Resolution) -> Lateness {
   Lateness { spread: Spread.new(resolution) }
 }
 
+// Returns the lateness that this timestamp would have if it came next.
+pub fn Lateness.of_next(self, time: Int) -> u64 {
+  claim result == lateness_of(@times, time)
+
+  u64(i128(max(@greatest_time, time)) - time)
+}
+
 // Records the next timestamp, and returns its lateness.
 pub fn Lateness.add(edit self, time: Int) -> u64 {
   claim @times == old @times + [time] and @spread.resolution == old @spread.resolution
   claim result == lateness_of(old @times, time)
 
+  lateness = @of_next(time)
   @greatest_time = max(@greatest_time, time)
-  lateness = u64(i128(@greatest_time) - time)
   @spread.add(lateness)
   @times = proof_only(@times + [time])
   lateness

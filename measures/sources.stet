@@ -1,79 +1,34 @@
-// Breaks a feed's lateness down by the sources that its items came from, in plain ticks.
+// Follows a feed's lateness, and that of each source that its items came from, in plain ticks.
+import ./breakdown { Breakdown, Findings }
 import ./lateness { Lateness }
 import ./share { Share }
-import ./spread { Delay, Resolution, Spread }
+import ./spread { Resolution }
 
 pub type Sources {
   pub readonly feed: Lateness,
+  first_name: Text = "",
 
-  // How far each item trails the earlier ones from its own source.
-  split: Spread,
-
-  // These are in the order that they were first seen.
-  by_name: Map<Text, Source> = Map(),
-
-  // The position in `by_name` of the source whose item was the first to have the greatest
-  // timestamp.
-  leader: Int = 0,
+  // This is only kept once there's a second source. Until then it would hold three more copies of
+  // the feed's counts, which programs that name no source shouldn't pay for.
+  breakdown: Breakdown? = none,
 }
 
-type Source {
-  // How far its items trail the whole feed, and how far they trail each other.
-  in_feed: Spread,
-  own: Lateness,
-  ahead_of: Int = 0,
-}
-
-pub data Row { name: Text, items: Int, lost: Int, needed: u64, alone: u64, ahead_of: Int }
-
-pub data Findings { rows: List<Row>, fair: Delay, split: Delay, most_ahead: Row? }
-
-pub fn Sources.new(resolution: Resolution) -> Sources {
-  Sources { feed: Lateness.new(resolution), split: Spread.new(resolution) }
-}
+pub fn Sources.new(resolution: Resolution) -> Sources { Sources { feed: Lateness.new(resolution) } }
 
 // Records the next item, and returns its lateness in the whole feed.
 pub fn Sources.add(edit self, time: Int, name: Str) -> u64 {
-  resolution = @feed.spread.resolution
-  at = @by_name.position_or_insert(name, Source.new(resolution))
-  if time > @feed.greatest_time { @leader = at }
+  if @feed.spread.items == 0 { @first_name = name }
+  if @breakdown is none and name != @first_name {
+    @breakdown = Breakdown.of_one_source(@first_name, @feed)
+  }
 
-  lateness = @feed.add(time)
-  if lateness > 0 and at != @leader { @by_name.value_at(@leader).ahead_of += 1 }
-
-  edit source = @by_name.value_at(at)
-  source.in_feed.add(lateness)
-  @split.add(source.own.add(time))
-  lateness
+  if edit @breakdown is some(kept) { kept.add(time, name, @feed) }
+  @feed.add(time)
 }
 
-fn Source.new(resolution: Resolution) -> Source {
-  Source { in_feed: Spread.new(resolution), own: Lateness.new(resolution) }
-}
-
-pub fn Sources.has_several(self) -> Bool { @by_name.size >= 2 }
+pub fn Sources.has_several(self) -> Bool { @breakdown is not none }
 
 pub fn Sources.findings(self, share: Share) -> Findings {
-  delay = @feed.delay_for(share).ticks
-  var rows = @by_name.map((name, source) => Row {
-    name,
-    items: source.in_feed.items,
-    lost: source.in_feed.items - source.in_feed.caught_by(delay),
-    needed: source.in_feed.delay_for(share, ceiling: @feed.spread.worst).ticks,
-    alone: source.own.delay_for(share).ticks,
-    ahead_of: source.ahead_of,
-  })
-
-  // A delay is enough for every source just when it's enough for the one that needs most.
-  fair = rows.map(row => row.needed).max() else 0
-
-  // Among equal rows, `max_by` and the sort both favor the source that was seen first.
-  most_ahead = copy rows.filter(row => row.ahead_of > 0).max_by(row => row.ahead_of)
-  rows.sort_with((a, b) => (a.lost, a.needed) > (b.lost, b.needed))
-  Findings {
-    rows,
-    fair: Delay { ticks: fair, caught: @feed.spread.caught_by(fair) },
-    split: @split.delay_for(share, ceiling: @split.worst),
-    most_ahead,
-  }
+  if @breakdown is some(kept) { return kept.findings(share, @feed) }
+  Breakdown.of_one_source(@first_name, @feed).findings(share, @feed)
 }

@@ -111,6 +111,18 @@ test "they agree with ties, steps and any window" (
   compare_with_model(small_feed(items), percent, window, u64(1 + extra))
 }
 
+test "they agree if one source has the feed to itself at first" (
+  source: SmallSource,
+  opening: List<SmallKey>,
+  rest: List<(SmallSource, SmallKey)>,
+  percent: Percent,
+  extra: SmallSize,
+) {
+  feed = small_feed(opening.map(time => (source, time)) + rest)
+  compare_with_model(feed[..opening.size], percent, 1, u64(1 + extra))
+  compare_with_model(feed, percent, 1, u64(1 + extra))
+}
+
 test "they agree for any names" (feed: List<Arrival>, percent: Percent) {
   compare_with_model(feed, percent, 1, 1)
 }
