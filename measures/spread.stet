@@ -13,10 +13,10 @@ pub type Spread {
   // Each lateness in steps of the resolution. It's rounded up, so that a delay errs on the side of
   // catching the item.
   steps: Tally = Tally.new(),
-  pub readonly latenesses: ProofOnly<List<Int>> = proof_only([]),
+  pub readonly latenesses: ProofOnly<List<u64>> = proof_only([]),
 }
   claim @items == @latenesses.size and @steps.values.size == @items
-  claim is_worst(@worst, @latenesses)
+  claim @worst == worst_of(@latenesses)
   claim every limit: u64 {
     up_to(@steps.values, limit) == within(@latenesses, limit * @resolution)
   }
@@ -32,7 +32,7 @@ pub fn Spread.add(edit self, lateness: u64) {
   @items += 1
   @worst = max(@worst, lateness)
   @steps.add(lateness.ceil_div(@resolution))
-  @latenesses = proof_only(@latenesses + [Int(lateness)])
+  @latenesses = proof_only(@latenesses + [lateness])
 }
 
 // Returns the smallest delay, to the resolution, that would have caught this share of the items.
@@ -61,8 +61,12 @@ pub spec fn within(latenesses: [Int], delay: Int) -> Int {
   latenesses.count(lateness => lateness <= delay)
 }
 
-pub spec fn is_worst(worst: Int, latenesses: [Int]) -> Bool {
-  (every lateness in latenesses { lateness <= worst }) and (worst == 0 or latenesses.has(worst))
+pub spec fn worst_of(latenesses: [Int]) -> Int {
+  claim result >= 0 and every lateness in latenesses { lateness <= result }
+  claim result == 0 or latenesses.has(result)
+
+  last = latenesses.last() else return 0
+  max(worst_of(latenesses[..latenesses.size - 1]), last)
 }
 
 // The delay catches the share, and no smaller multiple of the step does. It's a multiple too,
