@@ -1,4 +1,8 @@
 // Breaks a feed's lateness down by source, in plain ticks.
+import ./arrivals {
+  Arrival, items_trailing, latenesses_from, leader_of, names_in, own_latenesses, times_from,
+  times_of,
+}
 import ./lateness { Lateness }
 import ./share { Share }
 import ./spread { Delay, Resolution, Spread }
@@ -13,7 +17,16 @@ pub type Breakdown {
   // The position in `by_name` of the source whose item was the first to have the greatest
   // timestamp.
   leader: Int = 0,
+  pub readonly stream: ProofOnly<List<Arrival>>,
 }
+  claim @split.latenesses == own_latenesses(@stream)
+  claim @by_name.keys() == names_in(@stream)
+  claim every name, source in @by_name { is_source(source, name, @stream, @split.resolution) }
+  claim if leader_of(@stream) is some(item) {
+    0 <= @leader < @by_name.size and @by_name.key_at(@leader) == item.source
+  } else {
+    @leader == 0
+  }
 
 type Source {
   // How far its items trail the whole feed, and how far they trail each other.
@@ -22,23 +35,59 @@ type Source {
   ahead_of: Int = 0,
 }
 
+spec fn is_source(source: Source, name: Text, stream: [Arrival], step: Resolution) -> Bool {
+  source.in_feed.latenesses == latenesses_from(stream, name)
+    and source.own.times == times_from(stream, name)
+    and source.ahead_of == items_trailing(stream, name)
+    and source.in_feed.resolution == step
+    and source.own.spread.resolution == step
+}
+
+// The breakdown and the feed have seen the same items, and have the same resolution.
+pub spec fn Breakdown.is_of(self, feed: Lateness) -> Bool {
+  feed.times == times_of(@stream) and feed.spread.resolution == @split.resolution
+}
+
 pub data Row { name: Text, items: Int, lost: Int, needed: u64, alone: u64, ahead_of: Int }
 
 pub data Findings { rows: List<Row>, fair: Delay, split: Delay, most_ahead: Row? }
 
 // This is for a feed whose items, if it has any, all came from the named source.
-pub fn Breakdown.of_one_source(name: Str, feed: Lateness) -> Breakdown {
-  var breakdown = Breakdown { split: feed.spread }
-  if feed.spread.items > 0 {
-    breakdown.by_name[name] = Source { in_feed: feed.spread, own: feed }
-  }
+pub fn Breakdown.of_one_source(
+  name: Str,
+  feed: Lateness,
+  stream: ProofOnly<List<Arrival>>,
+) -> Breakdown {
+  proved require feed.times == times_of(stream) and every item in stream { item.source == name }
+  claim result.is_of(feed) and result.stream == stream
 
-  breakdown
+  proof arrivals.lone_source_is_the_feed(stream, name)
+  var by_name = Map<Text, Source>()
+  if feed.spread.items > 0 { by_name[name] = Source { in_feed: feed.spread, own: feed } }
+  Breakdown { split: feed.spread, by_name, stream }
 }
 
 // Records the item that comes after those that the feed has seen.
 pub fn Breakdown.add(edit self, time: Int, name: Str, feed: Lateness) {
+  proved require @is_of(feed)
+  claim @stream == old @stream + [Arrival { source: name, time }]
+  claim @split.resolution == old @split.resolution
+
+  spec next = @stream + [Arrival { source: name, time }]
+  proof arrivals.unseen_has_nothing(@stream, name)
   at = @by_name.position_or_insert(name, Source.new(feed.spread.resolution))
+  spec before = @by_name.entry_list()
+  prove @by_name.keys() == names_in(next)
+  prove every entry in before {
+    is_source(entry.value, entry.key, @stream, @split.resolution)
+  }
+
+  prove every other, entry in before { (entry.key == name) == (other == at) }
+  prove if leader_of(@stream) is some(item) {
+    item.time == feed.greatest_time
+      and every other, entry in before { (entry.key == item.source) == (other == @leader) }
+  }
+
   lateness = feed.of_next(time)
   if time > feed.greatest_time { @leader = at }
   if lateness > 0 and at != @leader { @by_name.value_at(@leader).ahead_of += 1 }
@@ -46,6 +95,20 @@ pub fn Breakdown.add(edit self, time: Int, name: Str, feed: Lateness) {
   edit source = @by_name.value_at(at)
   source.in_feed.add(lateness)
   @split.add(source.own.add(time))
+  spec after = @by_name.entry_list()
+  prove after.size == before.size and every other, entry in after { entry.key == before[other].key }
+  prove every other, entry in after {
+    entry.value.ahead_of
+      == before[other].value.ahead_of + Int(lateness > 0 and at != @leader and other == @leader)
+  }
+
+  prove every entry in after { entry.value.ahead_of == items_trailing(next, entry.key) }
+  prove every entry in after { entry.value.own.times == times_from(next, entry.key) }
+  prove every entry in after {
+    entry.value.in_feed.latenesses == latenesses_from(next, entry.key)
+  }
+
+  @stream = proof_only(@stream + [Arrival { source: name, time }])
 }
 
 fn Source.new(resolution: Resolution) -> Source {

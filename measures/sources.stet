@@ -1,6 +1,7 @@
 // Follows a feed's lateness, and that of each source that its items came from, in plain ticks.
+import ./arrivals { Arrival, times_of }
 import ./breakdown { Breakdown, Findings }
-import ./lateness { Lateness }
+import ./lateness { Lateness, lateness_of }
 import ./share { Share }
 import ./spread { Resolution }
 
@@ -11,18 +12,31 @@ pub type Sources {
   // This is only kept once there's a second source. Until then it would hold three more copies of
   // the feed's counts, which programs that name no source shouldn't pay for.
   breakdown: Breakdown? = none,
+  pub readonly stream: ProofOnly<List<Arrival>> = proof_only([]),
 }
+  claim @feed.times == times_of(@stream)
+  claim if @breakdown is some(kept) {
+    kept.is_of(@feed) and kept.stream == @stream
+  } else {
+    every item in @stream { item.source == @first_name }
+  }
 
 pub fn Sources.new(resolution: Resolution) -> Sources { Sources { feed: Lateness.new(resolution) } }
 
 // Records the next item, and returns its lateness in the whole feed.
 pub fn Sources.add(edit self, time: Int, name: Str) -> u64 {
+  claim @stream == old @stream + [Arrival { source: name, time }]
+  claim @feed.times == old @feed.times + [time]
+  claim @feed.spread.resolution == old @feed.spread.resolution
+  claim result == lateness_of(old @feed.times, time)
+
   if @feed.spread.items == 0 { @first_name = name }
   if @breakdown is none and name != @first_name {
-    @breakdown = Breakdown.of_one_source(@first_name, @feed)
+    @breakdown = Breakdown.of_one_source(@first_name, @feed, @stream)
   }
 
   if edit @breakdown is some(kept) { kept.add(time, name, @feed) }
+  @stream = proof_only(@stream + [Arrival { source: name, time }])
   @feed.add(time)
 }
 
@@ -30,5 +44,5 @@ pub fn Sources.has_several(self) -> Bool { @breakdown is not none }
 
 pub fn Sources.findings(self, share: Share) -> Findings {
   if @breakdown is some(kept) { return kept.findings(share, @feed) }
-  Breakdown.of_one_source(@first_name, @feed).findings(share, @feed)
+  Breakdown.of_one_source(@first_name, @feed, @stream).findings(share, @feed)
 }
