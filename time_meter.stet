@@ -3,8 +3,8 @@
 import ./key_meter {
   Displaced, Item, KeyMeter, are_most_displaced, default_examples, default_window, is_capacity,
 }
-import ./measures/breakdown { Row }
 import ./measures/count { Count }
+import ./measures/findings { Row }
 import ./measures/lateness { caught_by, lateness_of, latenesses }
 import ./measures/profile { Profile, is_profile }
 import ./measures/runs { are_runs }

@@ -1,5 +1,6 @@
 // Defines what's measured of each source, for the claims to speak of. None of this is built.
 import ./lateness { lateness_of, latenesses }
+import ./spread { within }
 
 // An item's source, and its timestamp in ticks.
 pub data Arrival { source: Text, time: Int }
@@ -84,4 +85,37 @@ pub proof fn lone_source_is_the_feed(stream: [Arrival], name: Text) {
   claim own_latenesses(stream) == latenesses(times_of(stream))
 
   if stream.size > 0 { lone_source_is_the_feed(stream[..stream.size - 1], name) }
+}
+
+// Each item is from just one source.
+pub proof fn sources_add_up(stream: [Arrival], delay: Int) {
+  claim names_in(stream).sum(name => latenesses_from(stream, name).size) == stream.size
+  claim names_in(stream).sum(name => within(latenesses_from(stream, name), delay))
+    == within(latenesses(times_of(stream)), delay)
+
+  adds_up_over(names_in(stream), stream, delay)
+}
+
+proof fn adds_up_over(names: [Text], stream: [Arrival], delay: Int) {
+  require names.all_distinct(name => name) and every item in stream { names.has(item.source) }
+  claim names.sum(name => latenesses_from(stream, name).size) == stream.size
+  claim names.sum(name => within(latenesses_from(stream, name), delay))
+    == within(latenesses(times_of(stream)), delay)
+
+  if stream.last() is some(item) and names.find_where(name => name == item.source) is some(at) {
+    earlier = stream[..stream.size - 1]
+    adds_up_over(names, earlier, delay)
+    sum_differs_at(
+      names,
+      at,
+      name => latenesses_from(stream, name).size,
+      name => latenesses_from(earlier, name).size,
+    )
+    sum_differs_at(
+      names,
+      at,
+      name => within(latenesses_from(stream, name), delay),
+      name => within(latenesses_from(earlier, name), delay),
+    )
+  }
 }

@@ -3,6 +3,7 @@ import ./arrivals {
   Arrival, items_trailing, latenesses_from, leader_of, names_in, own_latenesses, times_from,
   times_of,
 }
+import ./findings { Findings, Row, are_findings, is_most_ahead, is_row }
 import ./lateness { Lateness }
 import ./share { Share }
 import ./spread { Delay, Resolution, Spread }
@@ -47,10 +48,6 @@ spec fn is_source(source: Source, name: Text, stream: [Arrival], step: Resolutio
 pub spec fn Breakdown.is_of(self, feed: Lateness) -> Bool {
   feed.times == times_of(@stream) and feed.spread.resolution == @split.resolution
 }
-
-pub data Row { name: Text, items: Int, lost: Int, needed: u64, alone: u64, ahead_of: Int }
-
-pub data Findings { rows: List<Row>, fair: Delay, split: Delay, most_ahead: Row? }
 
 // This is for a feed whose items, if it has any, all came from the named source.
 pub fn Breakdown.of_one_source(
@@ -116,26 +113,51 @@ fn Source.new(resolution: Resolution) -> Source {
 }
 
 pub fn Breakdown.findings(self, share: Share, feed: Lateness) -> Findings {
+  spec step = feed.spread.resolution
+
+  proved require @is_of(feed)
+  claim are_findings(result, @stream, share, step, feed.delay_for(share).ticks)
+
   delay = feed.delay_for(share).ticks
-  var rows = @by_name.map((name, source) => Row {
-    name,
-    items: source.in_feed.items,
-    lost: source.in_feed.items - source.in_feed.caught_by(delay),
-    needed: source.in_feed.delay_for(share, ceiling: feed.spread.worst).ticks,
-    alone: source.own.delay_for(share).ticks,
-    ahead_of: source.ahead_of,
-  })
+  var rows = @by_name.map((name, source) => source.row(name, share, delay, feed.spread.worst))
+  prove rows.map(row => row.name) == names_in(@stream)
+  prove every row in rows { is_row(row, @stream, share, step, delay) }
+  proof findings.rows_add_up(rows, @stream, share, step, delay)
 
   // A delay is enough for every source just when it's enough for the one that needs most.
   fair = rows.map(row => row.needed).max() else 0
+  proof findings.most_needed_is_fair(fair, rows, @stream, share, step, delay)
 
   // Among equal rows, `max_by` and the sort both favor the source that was seen first.
   most_ahead = copy rows.filter(row => row.ahead_of > 0).max_by(row => row.ahead_of)
+  prove is_most_ahead(most_ahead, rows)
+  spec unsorted = rows
   rows.sort_with((a, b) => (a.lost, a.needed) > (b.lost, b.needed))
+  prove is_most_ahead(most_ahead, rows)
+  prove every row in rows { is_row(row, @stream, share, step, delay) }
+  prove rows.all_distinct(row => row.name)
+  prove every name in names_in(@stream) {
+    any row in rows { row.name == name }
+  }
+
+  prove every row in rows { names_in(@stream).has(row.name) }
+  prove rows.sum(row => row.items) == @stream.size
+  prove rows.sum(row => row.lost) == unsorted.sum(row => row.lost)
   Findings {
     rows,
     fair: Delay { ticks: fair, caught: feed.spread.caught_by(fair) },
     split: @split.delay_for(share, ceiling: @split.worst),
     most_ahead,
+  }
+}
+
+fn Source.row(self, name: Str, share: Share, feed_delay: u64, feed_worst: u64) -> Row {
+  Row {
+    name,
+    items: @in_feed.items,
+    lost: @in_feed.items - @in_feed.caught_by(feed_delay),
+    needed: @in_feed.delay_for(share, ceiling: feed_worst).ticks,
+    alone: @own.spread.delay_for(share, ceiling: @own.spread.worst).ticks,
+    ahead_of: @ahead_of,
   }
 }
