@@ -1,14 +1,17 @@
 // Laws about whole streams, stated on functions that use the meters as a caller would. This file is
 // only here for its proofs.
 import ./key_meter { Displaced, KeyMeter, known_displacements }
+import ./measures/arrivals { Arrival, latenesses_from, own_latenesses, times_from, times_of }
 import ./measures/count { Count }
 import ./measures/lateness { caught_by, lateness_of, latenesses }
 import ./measures/profile { Displacements, Profile, displaced_up_to, displacements }
 import ./measures/runs { Order, RunCounts, never_falls, never_rises }
 import ./measures/share { Share, makes_up }
+import ./measures/spread { within }
 import ./measures/window { greater_keys }
-import ./time_meter { Late, Suggestion, TimeMeter }
+import ./time_meter { BySource, Late, Suggestion, TimeMeter }
 import ./timestamp { Timestamp }
+import ./measures/findings
 
 pub data Findings<T: Timestamp> {
   suggestion: Suggestion<T>,
@@ -202,6 +205,153 @@ pub fn most_displaced_ints(keys: [Int], window: Size, examples: Size) -> List<Di
 
   proof whole_window_knows_all(keys, window)
   meter_of(keys, window, examples, 0).most_displaced()
+}
+
+// The rules on sources, in terms of timestamps alone, and not of latenesses.
+pub fn fair_delay_for(stream: [Arrival], share: Share, resolution: u64) -> u64 {
+  spec step = max(resolution, 1)
+
+  claim every name: Text { is_fair_to(name, stream, share, result) }
+  claim every steps: u64 {
+    if steps * step < result {
+      any item in stream { not is_fair_to(item.source, stream, share, steps * step) }
+    }
+  }
+
+  // However large the other sources are, a small one is never shut out.
+  claim if share > 0 {
+    every item in stream { caught_from(stream, item.source, result) > 0 }
+  }
+
+  claim if times_of(stream).is_sorted() { result == 0 }
+
+  found = meter_with_sources(stream, resolution).by_source(share)
+  prove every name: Text { is_fair_to(name, stream, share, found.fair.delay) } by {
+    arrivals.unseen_has_nothing(stream, name)
+  }
+
+  proof if times_of(stream).is_sorted() { sorted_has_none_late(times_of(stream)) }
+  prove findings.is_fair_delay(found.fair.delay, stream, share, step)
+  prove every steps: u64 {
+    if steps * step < found.fair.delay {
+      any item in stream { not is_fair_to(item.source, stream, share, steps * step) }
+    }
+  } by {
+    unfair_to_some(stream, share, steps * step)
+  }
+
+  found.fair.delay
+}
+
+pub fn split_delay_for(stream: [Arrival], share: Share, resolution: u64) -> u64 {
+  spec step = max(resolution, 1)
+
+  claim makes_up(caught_when_split(stream, result), share, stream.size)
+  claim every steps: u64 {
+    if steps * step < result {
+      not makes_up(caught_when_split(stream, steps * step), share, stream.size)
+    }
+  }
+
+  // Nobody waits for sources that are each in order, however far apart their clocks are.
+  claim if none_trails_its_source(stream, 0) { result == 0 }
+  claim if share == 1 { none_trails_its_source(stream, result) }
+
+  delay = meter_with_sources(stream, resolution).by_source(share).split.delay
+  proof all_caught_when_split(stream, 0)
+  proof all_caught_when_split(stream, delay)
+  delay
+}
+
+pub fn rows_and_suggestion(
+  stream: [Arrival],
+  share: Share,
+  resolution: u64,
+) -> (BySource<Int>, Suggestion<Int>) {
+  spec rows = result.0.rows
+
+  claim rows.sum(row => row.items) == stream.size
+  claim rows.sum(row => row.lost) == stream.size - caught_by(times_of(stream), result.1.delay)
+  claim every row in rows {
+    row.lost == row.items - caught_from(stream, row.name, result.1.delay)
+  }
+
+  meter = meter_with_sources(stream, resolution)
+  (found, suggestion) = (meter.by_source(share), meter.suggest(share))
+  spec plain = found.rows.map(row => time_meter.row_in_ticks(row))
+  prove meter.ticks_seen() == times_of(stream)
+  prove findings.are_losses(plain, stream, suggestion.delay)
+  prove every at, row in found.rows {
+    row.name == plain[at].name and row.lost == plain[at].lost and row.items == plain[at].items
+  }
+
+  prove found.rows.sum(row => row.lost) == plain.sum(row => row.lost)
+  (found, suggestion)
+}
+
+fn meter_with_sources(stream: [Arrival], resolution: u64) -> TimeMeter<Int> {
+  claim result.is_valid() and result.arrivals() == stream and result.step() == max(resolution, 1)
+
+  var meter = TimeMeter<Int>.new(resolution: resolution)
+  for at, item in stream {
+    invariant meter.is_valid()
+      and meter.arrivals() == stream[..at]
+      and meter.step() == max(resolution, 1)
+
+    meter.add(item.time, source: item.source)
+  }
+
+  meter
+}
+
+spec fn is_fair_to(name: Text, stream: [Arrival], share: Share, delay: Int) -> Bool {
+  makes_up(caught_from(stream, name, delay), share, stream.count(item => item.source == name))
+}
+
+// The number of a source's items that trail no earlier item by more than the delay.
+spec fn caught_from(stream: [Arrival], name: Text, delay: Int) -> Int {
+  claim if delay >= 0 { result == within(latenesses_from(stream, name), delay) }
+  claim latenesses_from(stream, name).size == stream.count(item => item.source == name)
+
+  item = stream.last() else return 0
+  before = stream[..stream.size - 1]
+  is_caught = every earlier in before { earlier.time - item.time <= delay }
+  caught_from(before, name, delay) + Int(item.source == name and is_caught)
+}
+
+// The number of items that trail no earlier item from their own source by more than the delay.
+spec fn caught_when_split(stream: [Arrival], delay: Int) -> Int {
+  claim 0 <= result <= stream.size
+  claim if delay >= 0 { result == within(own_latenesses(stream), delay) }
+
+  item = stream.last() else return 0
+  before = stream[..stream.size - 1]
+  is_caught = every earlier in before {
+    earlier.source != item.source or earlier.time - item.time <= delay
+  }
+
+  caught_when_split(before, delay) + Int(is_caught)
+}
+
+spec fn none_trails_its_source(stream: [Arrival], delay: Int) -> Bool {
+  every later in 0..stream.size {
+    every earlier in 0..later {
+      stream[earlier].source != stream[later].source
+        or stream[earlier].time - stream[later].time <= delay
+    }
+  }
+}
+
+proof fn unfair_to_some(stream: [Arrival], share: Share, delay: Int) {
+  claim if delay >= 0 and every item in stream { is_fair_to(item.source, stream, share, delay) } {
+    findings.is_fair(delay, stream, share)
+  }
+}
+
+proof fn all_caught_when_split(stream: [Arrival], delay: Int) {
+  claim (caught_when_split(stream, delay) == stream.size) == none_trails_its_source(stream, delay)
+
+  if stream.size > 0 { all_caught_when_split(stream[..stream.size - 1], delay) }
 }
 
 // Every stream leaves a meter valid, so the claims on its methods apply to all of them.

@@ -3,17 +3,18 @@
 import ./key_meter {
   Displaced, Item, KeyMeter, are_most_displaced, default_examples, default_window, is_capacity,
 }
+import ./measures/arrivals { Arrival }
 import ./measures/count { Count }
-import ./measures/findings { Row }
+import ./measures/findings { Findings, Row, are_findings, waits_at_most }
 import ./measures/lateness { caught_by, lateness_of, latenesses }
 import ./measures/profile { Profile, is_profile }
 import ./measures/runs { are_runs }
 import ./measures/share { Share, makes_up }
 import ./measures/sources { Sources }
-import ./measures/spread { Delay }
+import ./measures/spread { Delay, Resolution, is_delay_for, worst_of }
 import ./measures/worst { Worst, are_worst }
 import ./report
-import ./timestamp { Timestamp }
+import ./timestamp { Timestamp, is_within_reach }
 
 // Settings for two kinds of buffer. Each stands alone, so `capacity` isn't the number of items that
 // would pile up during `delay`.
@@ -97,7 +98,7 @@ pub fn TimeMeter.new(
 ) -> TimeMeter<T> {
   require resolution >= 0
   claim result.ticks_seen().size == 0 and result.step() == max(T.ticks_in(resolution), 1)
-  claim result.is_valid() and result.seen().size == 0
+  claim result.is_valid() and result.seen().size == 0 and result.arrivals().size == 0
   claim result.window_size() == window and result.example_limit() == examples
 
   // Steps of one tick are exact.
@@ -115,6 +116,7 @@ pub fn TimeMeter.new(
 pub fn TimeMeter.add(edit self, time: T, label: Str = "", source: Str = "") -> ignorable T.Span {
   claim @ticks_seen() == (old self).ticks_seen() + [time.ticks()] and @step() == (old self).step()
   claim @seen() == (old self).seen() + [time]
+  claim @arrivals() == (old self).arrivals() + [Arrival { source, time: time.ticks() }]
   claim @window_size() == (old self).window_size()
     and @example_limit() == (old self).example_limit()
   claim if (old self).is_valid() { @is_valid() }
@@ -188,6 +190,17 @@ pub fn TimeMeter.suggest(self, share: Share) -> Suggestion<T> {
   // Only a delay that catches every item stops short of a multiple of the resolution.
   claim if @is_valid() and result.caught < seen.size { T.ticks_in(result.delay) % @step() == 0 }
 
+  // It's the delay that `by_source` counts losses against.
+  claim if @is_valid() {
+    is_delay_for(
+      T.ticks_in(result.delay),
+      latenesses(seen),
+      share,
+      @step(),
+      worst_of(latenesses(seen)),
+    )
+  }
+
   claim result.share == share
   claim if @is_valid() { result.items == seen.size }
   claim if @is_valid() { is_capacity(result.capacity, @seen(), @window_size(), share) }
@@ -204,10 +217,29 @@ pub fn TimeMeter.suggest(self, share: Share) -> Suggestion<T> {
 
 // Says which sources are late, and what each one needs for this share of its items to be caught.
 pub fn TimeMeter.by_source(self, share: Share) -> BySource<T> {
+  claim result.share == share
+  claim if @is_valid() { result.items == @seen().size }
+  claim if @is_valid() { are_findings(in_ticks(result), @arrivals(), share, @step()) }
+
   found = @sources.findings(share)
+  prove if @is_valid() { is_within_reach<T>(@sources.feed.spread.worst) }
+  in_spans<T>(found, share, @profile().items, proof_only(@sources.feed.spread.worst))
+}
+
+fn in_spans<T: Timestamp>(
+  found: Findings,
+  share: Share,
+  items: Int,
+  worst: ProofOnly<u64>,
+) -> BySource<T> {
+  claim result.share == share and result.items == items
+  claim if is_within_reach<T>(worst) and waits_at_most(found, worst) {
+    identical(in_ticks(result), found)
+  }
+
   BySource {
     share,
-    items: @profile().items,
+    items,
     rows: found.rows.map(row => row_in_spans<T>(row)),
     fair: delay_in_spans<T>(found.fair),
     split: delay_in_spans<T>(found.split),
@@ -238,11 +270,12 @@ pub fn TimeMeter.report(self, share: Share) -> Text {
   "{text}\n{report.of_sources(@by_source(share), row_limit: @worst.limit)}"
 }
 
-// The claims speak of every timestamp so far, and of the meter's settings. The step is the
-// resolution in ticks.
+// The claims speak of every timestamp so far and its source, and of the meter's settings. The step
+// is the resolution in ticks.
 pub spec fn TimeMeter.seen(self) -> [T] { @keys.seen() }
 pub spec fn TimeMeter.ticks_seen(self) -> [Int] { @sources.feed.times }
-pub spec fn TimeMeter.step(self) -> Int { @sources.feed.spread.resolution }
+pub spec fn TimeMeter.arrivals(self) -> [Arrival] { @sources.stream }
+pub spec fn TimeMeter.step(self) -> Resolution { @sources.feed.spread.resolution }
 pub spec fn TimeMeter.window_size(self) -> Size { @keys.window_size() }
 pub spec fn TimeMeter.example_limit(self) -> Size { @keys.example_limit() }
 
@@ -258,6 +291,26 @@ pub spec fn TimeMeter.is_valid(self) -> Bool {
       @seen().size == 0
     })
     and @has_true_examples()
+}
+
+spec fn in_ticks<T: Timestamp>(found: BySource<T>) -> Findings {
+  Findings {
+    rows: found.rows.map(row => row_in_ticks(row)),
+    fair: Delay { ticks: T.ticks_in(found.fair.delay), caught: found.fair.caught },
+    split: Delay { ticks: T.ticks_in(found.split.delay), caught: found.split.caught },
+    most_ahead: if found.most_ahead is some(row) { row_in_ticks(row) } else { none },
+  }
+}
+
+internal spec fn row_in_ticks<T: Timestamp>(row: SourceRow<T>) -> Row {
+  Row {
+    name: row.name,
+    items: row.items,
+    lost: row.lost,
+    needed: T.ticks_in(row.needed),
+    alone: T.ticks_in(row.alone),
+    ahead_of: row.ahead_of,
+  }
 }
 
 spec fn TimeMeter.has_true_examples(self) -> Bool {

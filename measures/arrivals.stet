@@ -1,6 +1,6 @@
 // Defines what's measured of each source, for the claims to speak of. None of this is built.
 import ./lateness { lateness_of, latenesses }
-import ./spread { within }
+import ./spread { within, worst_of }
 
 // An item's source, and its timestamp in ticks.
 pub data Arrival { source: Text, time: Int }
@@ -8,6 +8,14 @@ pub data Arrival { source: Text, time: Int }
 pub spec fn times_of(stream: [Arrival]) -> [Int] { stream.map(item => item.time) }
 
 pub spec fn times_from(stream: [Arrival], name: Text) -> [Int] {
+  claim every item in stream {
+    if item.source == name { result.has(item.time) }
+  }
+
+  claim every time in result {
+    any item in stream { item.source == name and item.time == time }
+  }
+
   item = stream.last() else return []
   before = times_from(stream[..stream.size - 1], name)
   if item.source == name { before + [item.time] } else { before }
@@ -117,5 +125,20 @@ proof fn adds_up_over(names: [Text], stream: [Arrival], delay: Int) {
       name => within(latenesses_from(stream, name), delay),
       name => within(latenesses_from(earlier, name), delay),
     )
+  }
+}
+
+// No item trails its own source by more than it trails the feed.
+pub proof fn own_is_no_worse(stream: [Arrival], name: Text) {
+  claim every time in times_from(stream, name) { times_of(stream).has(time) }
+  claim worst_of(latenesses(times_from(stream, name))) <= worst_of(own_latenesses(stream))
+  claim worst_of(own_latenesses(stream)) <= worst_of(latenesses(times_of(stream)))
+
+  if stream.last() is some(item) {
+    earlier = stream[..stream.size - 1]
+    own_is_no_worse(earlier, name)
+    own_is_no_worse(earlier, item.source)
+    prove lateness_of(times_from(earlier, item.source), item.time)
+      <= lateness_of(times_of(earlier), item.time)
   }
 }

@@ -3,7 +3,7 @@ import ./arrivals {
   Arrival, items_trailing, latenesses_from, leader_of, names_in, own_latenesses, times_from,
   times_of,
 }
-import ./findings { Findings, Row, are_findings, is_most_ahead, is_row }
+import ./findings { Findings, Row, are_findings, are_losses, is_most_ahead, is_row }
 import ./lateness { Lateness }
 import ./share { Share }
 import ./spread { Delay, Resolution, Spread }
@@ -116,33 +116,24 @@ pub fn Breakdown.findings(self, share: Share, feed: Lateness) -> Findings {
   spec step = feed.spread.resolution
 
   proved require @is_of(feed)
-  claim are_findings(result, @stream, share, step, feed.delay_for(share).ticks)
+  claim are_findings(result, @stream, share, step)
 
   delay = feed.delay_for(share).ticks
   var rows = @by_name.map((name, source) => source.row(name, share, delay, feed.spread.worst))
   prove rows.map(row => row.name) == names_in(@stream)
-  prove every row in rows { is_row(row, @stream, share, step, delay) }
-  proof findings.rows_add_up(rows, @stream, share, step, delay)
+  prove every row in rows { is_row(row, @stream, share, step) }
+  proof findings.rows_add_up(rows, @stream, delay)
+  proof spread.only_one_delay(delay, feed.spread.latenesses, share, step, feed.spread.worst)
 
   // A delay is enough for every source just when it's enough for the one that needs most.
   fair = rows.map(row => row.needed).max() else 0
-  proof findings.most_needed_is_fair(fair, rows, @stream, share, step, delay)
+  proof findings.most_needed_is_fair(fair, rows, @stream, share, step)
 
-  // Among equal rows, `max_by` and the sort both favor the source that was seen first.
-  most_ahead = copy rows.filter(row => row.ahead_of > 0).max_by(row => row.ahead_of)
-  prove is_most_ahead(most_ahead, rows)
-  spec unsorted = rows
-  rows.sort_with((a, b) => (a.lost, a.needed) > (b.lost, b.needed))
-  prove is_most_ahead(most_ahead, rows)
-  prove every row in rows { is_row(row, @stream, share, step, delay) }
-  prove rows.all_distinct(row => row.name)
-  prove every name in names_in(@stream) {
-    any row in rows { row.name == name }
-  }
-
-  prove every row in rows { names_in(@stream).has(row.name) }
-  prove rows.sum(row => row.items) == @stream.size
-  prove rows.sum(row => row.lost) == unsorted.sum(row => row.lost)
+  most_ahead = findings.most_ahead(rows)
+  findings.rank(edit rows)
+  prove are_losses(rows, @stream, delay)
+  prove is_most_ahead(most_ahead, rows, names_in(@stream))
+  prove every row in rows { is_row(row, @stream, share, step) }
   Findings {
     rows,
     fair: Delay { ticks: fair, caught: feed.spread.caught_by(fair) },

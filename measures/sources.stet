@@ -1,7 +1,7 @@
 // Follows a feed's lateness, and that of each source that its items came from, in plain ticks.
 import ./arrivals { Arrival, times_of }
 import ./breakdown { Breakdown }
-import ./findings { Findings, are_findings }
+import ./findings { Findings, are_findings, waits_at_most }
 import ./lateness { Lateness, lateness_of }
 import ./share { Share }
 import ./spread { Resolution }
@@ -44,8 +44,15 @@ pub fn Sources.add(edit self, time: Int, name: Str) -> u64 {
 pub fn Sources.has_several(self) -> Bool { @breakdown is not none }
 
 pub fn Sources.findings(self, share: Share) -> Findings {
-  claim are_findings(result, @stream, share, @feed.spread.resolution, @feed.delay_for(share).ticks)
+  claim are_findings(result, @stream, share, @feed.spread.resolution)
+  claim waits_at_most(result, @feed.spread.worst)
 
-  if @breakdown is some(kept) { return kept.findings(share, @feed) }
-  Breakdown.of_one_source(@first_name, @feed, @stream).findings(share, @feed)
+  found = if @breakdown is some(kept) {
+    kept.findings(share, @feed)
+  } else {
+    Breakdown.of_one_source(@first_name, @feed, @stream).findings(share, @feed)
+  }
+
+  proof findings.none_exceeds_the_worst(found, @stream, share, @feed.spread.resolution)
+  found
 }

@@ -87,3 +87,43 @@ pub spec fn is_delay_for(
     and 0 <= delay <= ceiling
     and (delay % step == 0 or delay == ceiling)
 }
+
+pub proof fn only_one_delay(
+  delay: u64,
+  latenesses: [Int],
+  share: Share,
+  step: Resolution,
+  ceiling: Int,
+) {
+  require is_delay_for(delay, latenesses, share, step, ceiling)
+  claim every other: u64 {
+    if is_delay_for(other, latenesses, share, step, ceiling) { other == delay }
+  }
+
+  prove every other: u64 {
+    if is_delay_for(other, latenesses, share, step, ceiling) { other == delay }
+  } by {
+    lesser_falls_short(other, delay, latenesses, share, step, ceiling)
+    lesser_falls_short(delay, other, latenesses, share, step, ceiling)
+  }
+}
+
+proof fn lesser_falls_short(
+  lesser: u64,
+  delay: u64,
+  latenesses: [Int],
+  share: Share,
+  step: Resolution,
+  ceiling: Int,
+) {
+  claim if lesser < delay
+      and lesser % step == 0
+      and is_delay_for(delay, latenesses, share, step, ceiling) {
+    not makes_up(within(latenesses, lesser), share, latenesses.size)
+  }
+
+  fewer: u64 = lesser / step
+  prove if lesser % step == 0 {
+    within(latenesses, fewer * step) == within(latenesses, lesser)
+  }
+}
