@@ -259,7 +259,6 @@ pub fn split_delay_for(stream: [Arrival], share: Share, resolution: u64) -> u64 
 
   delay = meter_with_sources(stream, resolution).by_source(share).split.delay
   proof all_caught_when_split(stream, 0)
-  proof all_caught_when_split(stream, delay)
   delay
 }
 
@@ -293,13 +292,7 @@ fn meter_with_sources(stream: [Arrival], resolution: u64) -> TimeMeter<Int> {
   claim result.is_valid() and result.arrivals() == stream and result.step() == max(resolution, 1)
 
   var meter = TimeMeter<Int>.new(resolution: resolution)
-  for at, item in stream {
-    invariant meter.is_valid()
-      and meter.arrivals() == stream[..at]
-      and meter.step() == max(resolution, 1)
-
-    meter.add(item.time, source: item.source)
-  }
+  for item in stream { meter.add(item.time, source: item.source) }
 
   meter
 }

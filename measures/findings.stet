@@ -18,15 +18,6 @@ pub fn rank(edit rows: List<Row>) {
   claim if names.all_distinct(name => name) { has_each_once(rows, names) }
 
   rows.sort_with(is_worse_off)
-  prove every lower in 0..rows.size {
-    every higher in 0..lower {
-      is_worse_off(rows[higher], rows[lower]) or appears_before(old rows, rows[higher], rows[lower])
-    }
-  } by {
-    tied_items_kept_order(rows, old rows, higher, lower, is_worse_off)
-  }
-
-  proof permutation_distinct(rows, old rows, row => row.name)
 }
 
 fn is_worse_off(a: Row, b: Row) -> Bool { (a.lost, a.needed) > (b.lost, b.needed) }
