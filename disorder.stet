@@ -11,12 +11,6 @@ import ./measures/runs
 import ./measures/share
 import ./time_meter
 import ./timestamp
-import ./measures/arrivals
-import ./measures/spread
-
-pub type Resolution = spread.Resolution
-
-pub type Arrival = arrivals.Arrival
 
 pub type TimeMeter<T: Timestamp> = time_meter.TimeMeter<T>
 pub type Suggestion<T: Timestamp> = time_meter.Suggestion<T>

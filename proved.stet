@@ -284,6 +284,7 @@ pub fn rows_and_suggestion(
     row.name == plain[at].name and row.lost == plain[at].lost and row.items == plain[at].items
   }
 
+  prove found.rows.sum(row => row.items) == plain.sum(row => row.items)
   prove found.rows.sum(row => row.lost) == plain.sum(row => row.lost)
   (found, suggestion)
 }

@@ -11,7 +11,7 @@ import ./measures/profile { Profile, is_profile }
 import ./measures/runs { are_runs }
 import ./measures/share { Share, makes_up }
 import ./measures/sources { Sources }
-import ./measures/spread { Delay, Resolution, is_delay_for, worst_of }
+import ./measures/spread { Delay, is_delay_for, worst_of }
 import ./measures/worst { Worst, are_worst }
 import ./report
 import ./timestamp { Timestamp, is_within_reach }
@@ -172,6 +172,7 @@ pub fn TimeMeter.most_displaced(self) -> List<Displaced<T>> {
 // Returns the smallest settings that would have caught this share of the items so far.
 pub fn TimeMeter.suggest(self, share: Share) -> Suggestion<T> {
   spec seen = @ticks_seen()
+  spec all = latenesses(seen)
 
   // The delay is enough, and no smaller multiple of the resolution is.
   claim if @is_valid() { result.caught == caught_by(seen, T.ticks_in(result.delay)) }
@@ -192,13 +193,7 @@ pub fn TimeMeter.suggest(self, share: Share) -> Suggestion<T> {
 
   // It's the delay that `by_source` counts losses against.
   claim if @is_valid() {
-    is_delay_for(
-      T.ticks_in(result.delay),
-      latenesses(seen),
-      share,
-      @step(),
-      worst_of(latenesses(seen)),
-    )
+    is_delay_for(T.ticks_in(result.delay), all, share, @sources.resolution(), worst_of(all))
   }
 
   claim result.share == share
@@ -206,6 +201,8 @@ pub fn TimeMeter.suggest(self, share: Share) -> Suggestion<T> {
   claim if @is_valid() { is_capacity(result.capacity, @seen(), @window_size(), share) }
 
   delay = @sources.feed.delay_for(share)
+  prove if @is_valid() { T.ticks_in(T.span_of(delay.ticks)) == delay.ticks }
+  prove is_delay_for(delay.ticks, all, share, @sources.resolution(), worst_of(all))
   Suggestion {
     share,
     delay: T.span_of(delay.ticks),
@@ -219,7 +216,9 @@ pub fn TimeMeter.suggest(self, share: Share) -> Suggestion<T> {
 pub fn TimeMeter.by_source(self, share: Share) -> BySource<T> {
   claim result.share == share
   claim if @is_valid() { result.items == @seen().size }
-  claim if @is_valid() { are_findings(in_ticks(result), @arrivals(), share, @step()) }
+  claim if @is_valid() {
+    are_findings(in_ticks(result), @arrivals(), share, @sources.resolution())
+  }
 
   found = @sources.findings(share)
   prove if @is_valid() { is_within_reach<T>(@sources.feed.spread.worst) }
@@ -274,8 +273,8 @@ pub fn TimeMeter.report(self, share: Share) -> Text {
 // is the resolution in ticks.
 pub spec fn TimeMeter.seen(self) -> [T] { @keys.seen() }
 pub spec fn TimeMeter.ticks_seen(self) -> [Int] { @sources.feed.times }
-pub spec fn TimeMeter.arrivals(self) -> [Arrival] { @sources.stream }
-pub spec fn TimeMeter.step(self) -> Resolution { @sources.feed.spread.resolution }
+internal spec fn TimeMeter.arrivals(self) -> [Arrival] { @sources.stream }
+pub spec fn TimeMeter.step(self) -> Int { @sources.resolution() }
 pub spec fn TimeMeter.window_size(self) -> Size { @keys.window_size() }
 pub spec fn TimeMeter.example_limit(self) -> Size { @keys.example_limit() }
 

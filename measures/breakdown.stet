@@ -73,39 +73,20 @@ pub fn Breakdown.add(edit self, time: Int, name: Str, feed: Lateness) {
   spec next = @stream + [Arrival { source: name, time }]
   proof arrivals.unseen_has_nothing(@stream, name)
   at = @by_name.position_or_insert(name, Source.new(feed.spread.resolution))
-  spec before = @by_name.entry_list()
-  prove @by_name.keys() == names_in(next)
-  prove every entry in before {
-    is_source(entry.value, entry.key, @stream, @split.resolution)
-  }
-
-  prove every other, entry in before { (entry.key == name) == (other == at) }
-  prove if leader_of(@stream) is some(item) {
-    item.time == feed.greatest_time
-      and every other, entry in before { (entry.key == item.source) == (other == @leader) }
-  }
+  prove every known, source in @by_name { is_source(source, known, @stream, @split.resolution) }
+  prove if leader_of(@stream) is some(item) { item.time == feed.greatest_time }
 
   lateness = feed.of_next(time)
   if time > feed.greatest_time { @leader = at }
   if lateness > 0 and at != @leader { @by_name.value_at(@leader).ahead_of += 1 }
+  prove every known, source in @by_name { source.ahead_of == items_trailing(next, known) }
 
   edit source = @by_name.value_at(at)
   source.in_feed.add(lateness)
   @split.add(source.own.add(time))
-  spec after = @by_name.entry_list()
-  prove after.size == before.size and every other, entry in after { entry.key == before[other].key }
-  prove every other, entry in after {
-    entry.value.ahead_of
-      == before[other].value.ahead_of + Int(lateness > 0 and at != @leader and other == @leader)
-  }
-
-  prove every entry in after { entry.value.ahead_of == items_trailing(next, entry.key) }
-  prove every entry in after { entry.value.own.times == times_from(next, entry.key) }
-  prove every entry in after {
-    entry.value.in_feed.latenesses == latenesses_from(next, entry.key)
-  }
-
-  @stream = proof_only(@stream + [Arrival { source: name, time }])
+  prove every known, other in @by_name { other.own.times == times_from(next, known) }
+  prove every known, other in @by_name { other.in_feed.latenesses == latenesses_from(next, known) }
+  @stream = proof_only(next)
 }
 
 fn Source.new(resolution: Resolution) -> Source {

@@ -28,7 +28,7 @@ pub fn Sources.new(resolution: Resolution) -> Sources { Sources { feed: Lateness
 pub fn Sources.add(edit self, time: Int, name: Str) -> u64 {
   claim @stream == old @stream + [Arrival { source: name, time }]
   claim @feed.times == old @feed.times + [time]
-  claim @feed.spread.resolution == old @feed.spread.resolution
+  claim @resolution() == (old self).resolution()
   claim result == lateness_of(old @feed.times, time)
 
   if @feed.spread.items == 0 { @first_name = name }
@@ -44,7 +44,7 @@ pub fn Sources.add(edit self, time: Int, name: Str) -> u64 {
 pub fn Sources.has_several(self) -> Bool { @breakdown is not none }
 
 pub fn Sources.findings(self, share: Share) -> Findings {
-  claim are_findings(result, @stream, share, @feed.spread.resolution)
+  claim are_findings(result, @stream, share, @resolution())
   claim waits_at_most(result, @feed.spread.worst)
 
   found = if @breakdown is some(kept) {
@@ -53,6 +53,8 @@ pub fn Sources.findings(self, share: Share) -> Findings {
     Breakdown.of_one_source(@first_name, @feed, @stream).findings(share, @feed)
   }
 
-  proof findings.none_exceeds_the_worst(found, @stream, share, @feed.spread.resolution)
+  proof findings.none_exceeds_the_worst(found, @stream, share, @resolution())
   found
 }
+
+pub spec fn Sources.resolution(self) -> Resolution { @feed.spread.resolution }
