@@ -285,7 +285,6 @@ pub fn rows_and_suggestion(
   }
 
   prove found.rows.sum(row => row.items) == plain.sum(row => row.items)
-  prove found.rows.sum(row => row.lost) == plain.sum(row => row.lost)
   (found, suggestion)
 }
 

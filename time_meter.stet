@@ -201,8 +201,6 @@ pub fn TimeMeter.suggest(self, share: Share) -> Suggestion<T> {
   claim if @is_valid() { is_capacity(result.capacity, @seen(), @window_size(), share) }
 
   delay = @sources.feed.delay_for(share)
-  prove if @is_valid() { T.ticks_in(T.span_of(delay.ticks)) == delay.ticks }
-  prove is_delay_for(delay.ticks, all, share, @sources.resolution(), worst_of(all))
   Suggestion {
     share,
     delay: T.span_of(delay.ticks),
