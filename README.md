@@ -32,13 +32,54 @@ A `TimeMeter<Moment>` gives delays as Durations. A `TimeMeter<Int>` takes any un
 | TimeMeter | KeyMeter | What you get |
 |-|-|-|
 | `new(window, examples, resolution)` | `new(window, examples)` | The defaults are 10,000 items, 5 examples and exact delays |
-| `add(time, label)` | `add(key, label)` | The item's lateness, or from a KeyMeter its displacement. The label is optional |
+| `add(time, label, source)` | `add(key, label)` | The item's lateness, or from a KeyMeter its displacement. The label and the source are optional |
 | `profile()` | `profile()` | Runs, items out of order, inversions and the greatest displacement |
 | `most_late()`, `most_displaced()` | `most_displaced()` | The worst items, with their positions (from 0), keys and labels |
 | `suggest(share)` | `capacity_for(share)` | The delay, how many items it catches and the capacity, or just the capacity |
+| `by_source(share)` | | A row for each source, the fair and split delays, and the source that's most ahead |
 | `report(share)` | `report(share)` | The findings as text |
 
 A share is an exact decimal from 0 to 1, with up to nine places. To read one from text, use `Fraction.read` and then `Share.of`.
+
+## Several sources
+
+If a feed merges sensors or partitions, one delay hides what happens to each. Name each item's source, which can be any text:
+
+```stet
+var feed = TimeMeter<Moment>.new()
+for seconds in 10..13 {
+  feed.add(Moment.from_seconds(seconds), source: "north")
+  feed.add(Moment.from_seconds(seconds + 100), source: "south")  // Its clock is fast.
+}
+
+found = feed.by_source(1)
+Console.print("{found.rows[0].name} needs {found.rows[0].needed}")  // north needs 99s
+Console.print("{found.fair.delay} or {found.split.delay}")  // 99s or 0s
+```
+
+With two or more sources, `report` ends with the same findings, and as many rows as the limit on examples:
+
+```text
+By source, to catch 100%:
+  fair delay: 99s, which catches 6 of 6 items
+  split delay: 0s, which catches 6 of 6 items
+  from north: 3 items, lost 0, needed 99s, alone 0s, ahead of 0
+  from south: 3 items, lost 0, needed 0s, alone 0s, ahead of 2
+  left out: 0 rows
+  most ahead: south, ahead of 2 items
+```
+
+Rows go by most lost, then by greatest needed, then by which source was seen first. Each has the source's `name` and `items`, and:
+- `lost`: how many of its items the feed's delay, from `suggest`, doesn't catch.
+- `needed`: the smallest delay on the whole feed that catches the share of its items.
+- `alone`: the delay that it would be recommended if its items were the whole feed. If that's far below `needed`, its items are mostly in order among themselves, and it's just behind the other sources.
+- `ahead_of`: how many items from other sources trail one of its items. A source that's ahead of most of them may have a fast clock.
+
+| Delay | It's the smallest that catches the share of | Choose it when |
+|-|-|-|
+| The feed's, from `suggest` | All the items, in one buffer | You need one ordered stream, and don't mind whose items are lost. It can lose all of a small source's |
+| `fair` | Every source's items, in one buffer | You need one ordered stream, and every source matters. It's the longest, since the source that needs most sets it for all |
+| `split` | All the items, with a buffer for each source | You only need each source's items in order. It's the shortest, since a clock that's off by a steady amount adds nothing to it. It can still lose much of one source, so look at `alone` |
 
 ## Your own timestamps
 
@@ -69,6 +110,7 @@ If it reports a claim in timestamp.stet, look for a missing limit, such as `fram
 - A **rising run** goes on until a key falls. A **falling run** is two or more keys, each less than the one before. Equal keys are never disorder.
 - An item's **displacement** is how many earlier items have a greater key. It's `:exactly(n)`, or `:at_least(n)` if one of those has left the window. **Inversions** are the sum of the displacements.
 - An item's **lateness** is how far it trails the greatest timestamp so far. It doesn't depend on the window.
+- An item's **own lateness** is how far it trails the greatest earlier timestamp from its source. `alone` and the split delay go by that.
 - The **delay** is for a buffer that holds each item until the greatest timestamp is that far past it, and turns away one that arrives further behind than that. It catches the items whose lateness is no more than the delay.
 - The **capacity** is for another kind of buffer, which releases its smallest key whenever it holds more than that many items. It catches the items whose displacement is no more than the capacity. It may be a lower bound too.
 
@@ -79,6 +121,8 @@ The settings describe the items that were seen, and later ones may be worse. If 
 A meter keeps its window, up to twice as many examples as you asked for, and a count for each distinct displacement and lateness.
 - With fine timestamps on an endless feed, those counts keep growing and slow `suggest`, which reads them all, so pass a resolution such as `resolution: 1ms`. The meter then keeps at most one count for each millisecond of lateness, and rounds the delay up.
 - A resolution doesn't bound the memory after a timestamp that's far in the future. Every later item trails that one, each by its own amount, and the delay is as long. Ten million such items took 360 MB, so leave out timestamps that can't be right.
+- Once there's a second source, the meter also keeps about 500 bytes and the name for each source, and a count for each distinct lateness and own lateness of each. Three million items from 10,000 sources, with 200ms of jitter in microseconds, took 2 s and 190 MB with their report, or 21 MB with a resolution of 10ms. 300,000 items that each had their own source took 0.4 s and 160 MB. A source is never forgotten, so put an item's id in its label.
+- With one source or none, adding items and reporting cost nothing extra. `by_source` then works on copies of the counts.
 - A very large window slows `add` on a very scrambled stream. Ten million shuffled Ints took 2 s with the default window, and 30 s with one that held them all.
 
 ## What's proved
@@ -92,12 +136,14 @@ These hold for every stream that a `TimeMeter<Int>` or a `TimeMeter<Moment>` is 
 - **The runs** have the true counts and lengths. For Ints, a stream is rightly called sorted, reversed or mixed, and a key that equals the one before it is never a fall, and adding it leaves the numbers of runs as they were.
 - **An exact capacity** catches the share. No capacity below the one that's given would, even if that's a lower bound. It's exact whenever no item reached beyond the window.
 - **The examples** are the worst items, worst first and earliest first among equals, with displacements ranked by what's known. An item that's in order is never one, and any other is only left out if the list is full of items that rank above it. Each has its item's position, key, and lateness or displacement, and a late one names the first item that had the timestamp which it trails.
+- **The fair delay** catches at least the share of every source's items, and **the split delay** catches the share of all the items, going by own lateness. No smaller delay would do, or with a resolution, no smaller multiple of it, and their counts are right. Each is a multiple of the resolution unless it's the worst lateness (for split, the worst own lateness), and is never more than that.
+- **The rows** have each source once, in the order given above, with its true items, lost and ahead of. Needed and alone are enough, and are the smallest, in the same way as those delays. The items add up to the feed's, and the losses to just what the feed's delay misses. The source that's called most ahead is the right one.
 - **A sorted stream,** with or without ties, has nothing out of order, no fall and no examples, and gets a delay and a capacity of 0.
 
 The proofs cover calls that return, and stop at the values that those calls give. These are only tested:
 - That real buffers catch as many items as the definitions say, by playing streams through them.
 - Reports, labels and the default settings.
 - Other types of key, and your own timestamps, apart from the three rules that your program proves of them. A script checks that right and wrong timestamps are accepted and refused.
-- That no call panics, on up to a million items, and that no setting makes 300,000 items slow.
+- That no call panics, on up to three million items, and that no setting makes 300,000 items slow. Nor does a source for each item, or 10,000 sources for three million.
 
 A share's range, and that a resolution isn't negative, are checked at run time.
