@@ -177,3 +177,9 @@ pub fn most_ahead(feed: [Arrival]) -> (Text, Int)? {
 
   most
 }
+
+// The nearest whole number of units. A half goes up.
+pub fn nearest_units(span: u64, unit: u64) -> i128 { (2 * i128(span) + unit) / (2 * i128(unit)) }
+
+// The fewest whole units that are at least as long as the span.
+pub fn enough_units(span: u64, unit: u64) -> i128 { (i128(span) + unit - 1) / unit }

@@ -1,0 +1,40 @@
+// Counts how many of a caller's units make up a lateness or a delay.
+import big { Nat }
+import ./timestamp { Timestamp }
+
+// With `nearest`, a half goes up.
+pub type Rounding = nearest | up
+
+// No span can be doubled more often than this. The smallest F64 takes 2,098 doublings to overflow.
+const most_doublings = 2100
+
+// A span can be an i128 or a float, so no fixed size holds every count.
+pub fn count<T: Timestamp>(span: T.Span, unit: T.Span, rounding: Rounding) -> Nat {
+  require span >= 0 and unit > 0
+
+  (whole, rest) = divide<T>(span, unit) catch _ { panic("a unit that's doubled outgrows any span") }
+  goes_up = match rounding {
+    :nearest => rest >= unit - rest
+    :up => rest > 0
+  }
+
+  if goes_up { plus_one(whole) } else { whole }
+}
+
+// Returns the whole units in a span, and what's left over. Dividing ticks won't do, since a unit
+// needn't be a whole number of them, as with 1h for timestamps that count days. Spans can only be
+// added, subtracted and compared, so this divides by twice the unit, and then looks for one more.
+fn divide<T: Timestamp>(span: T.Span, unit: T.Span) -> (Nat, T.Span) {
+  max_depth most_doublings
+
+  if span < unit { return (Nat.zero(), span) }
+
+  // Twice the unit is more than the span here, and might overflow.
+  if span - unit < unit { return (Nat.from_u64(1), span - unit) }
+
+  (pairs, rest) = divide<T>(span, unit + unit)
+  whole = pairs.add(pairs)
+  if rest < unit { (whole, rest) } else { (plus_one(whole), rest - unit) }
+}
+
+fn plus_one(number: Nat) -> Nat { number.add(Nat.from_u64(1)) }
