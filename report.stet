@@ -7,6 +7,7 @@ import ./measures/runs { RunCounts }
 import ./measures/share { Share }
 import ./time_meter { BySource, Late, SourceRow, TimeMeter }
 import ./timestamp { Timestamp }
+import ./units { Rounding }
 
 const percentiles: List<Share> = [0.5, 0.9, 0.99, 1]
 
@@ -18,30 +19,34 @@ pub fn of_keys<K: Ordered + Copy + Owned + Shown>(meter: KeyMeter<K>, share: Sha
   ])
 }
 
-pub fn of_times<T: Timestamp>(meter: TimeMeter<T>, share: Share) -> Text {
-  spread = percentiles.map(part => "{percent(part)} within {meter.suggest(part).delay}")
+pub fn of_times<T: Timestamp>(meter: TimeMeter<T>, share: Share, unit: T.Span) -> Text {
+  spread = percentiles.map(part => {
+    "{percent(part)} within {figure<T>(meter.suggest(part).delay, unit, :nearest)}"
+  })
+
   suggestion = meter.suggest(share)
   settings = [
-    delay_line("delay", suggestion.delay, suggestion.caught, suggestion.items),
+    delay_line<T>("delay", suggestion.delay, suggestion.caught, suggestion.items, unit),
     capacity_line(suggestion.capacity),
   ]
 
   join_sections([
+    unit_line<T>(unit),
     section("Profile", profile_lines(meter.profile()) + ["lateness: {spread.join(", ")}"]),
-    section("Most late", meter.most_late().map(late_line)),
+    section("Most late", meter.most_late().map(late => late_line(late, unit))),
     section("Most displaced", meter.most_displaced().map(displaced_line)),
     section("To catch {percent(share)}, use either", settings),
   ])
 }
 
-pub fn of_sources<T: Timestamp>(found: BySource<T>, row_limit: Size) -> Text {
+pub fn of_sources<T: Timestamp>(found: BySource<T>, row_limit: Size, unit: T.Span) -> Text {
   var lines: List<Text> = [
-    delay_line("fair delay", found.fair.delay, found.fair.caught, found.items),
-    delay_line("split delay", found.split.delay, found.split.caught, found.items),
+    delay_line<T>("fair delay", found.fair.delay, found.fair.caught, found.items, unit),
+    delay_line<T>("split delay", found.split.delay, found.split.caught, found.items, unit),
   ]
 
   shown = found.rows.first_items(row_limit)
-  lines += shown.map(source_line)
+  lines += shown.map(row => source_line(row, unit))
   lines.push("left out: {(found.rows.size - shown.size).with_noun("row")}")
   if found.most_ahead is some(row) {
     lines.push("most ahead: {source_name(row.name)}, ahead of {row.ahead_of.with_noun("item")}")
@@ -58,6 +63,15 @@ fn section(title: Str, lines: [Text]) -> Text {
 
 fn join_sections(sections: [Text]) -> Text {
   sections.filter(text => not text.is_empty()).join("\n")
+}
+
+fn unit_line<T: Timestamp>(unit: T.Span) -> Text {
+  if unit == 0 { return "" }
+  "Latenesses and delays are in units of {unit}. Counts go by their values before converting."
+}
+
+fn figure<T: Timestamp>(span: T.Span, unit: T.Span, rounding: Rounding) -> Text {
+  if unit == 0 { "{span}" } else { units.count<T>(span, unit, rounding).decimal() }
 }
 
 fn profile_lines(profile: Profile) -> List<Text> {
@@ -77,8 +91,9 @@ fn describe_runs(runs: RunCounts) -> Text {
   "{runs.count.with_commas()}, the longest of {runs.longest.with_noun("item")}"
 }
 
-fn late_line<T: Timestamp>(late: Late<T>) -> Text {
-  "{describe_item(late.item)} is {late.lateness} behind {describe_item(late.behind)}"
+fn late_line<T: Timestamp>(late: Late<T>, unit: T.Span) -> Text {
+  lateness = figure<T>(late.lateness, unit, :nearest)
+  "{describe_item(late.item)} is {lateness} behind {describe_item(late.behind)}"
 }
 
 fn displaced_line<K: Shown>(displaced: Displaced<K>) -> Text {
@@ -92,12 +107,12 @@ fn describe_item<K: Shown>(item: Item<K>) -> Text {
 }
 
 // The line doesn't start with the name, or a source could pass for one of the delays.
-fn source_line<T: Timestamp>(row: SourceRow<T>) -> Text {
+fn source_line<T: Timestamp>(row: SourceRow<T>, unit: T.Span) -> Text {
   figures = [
     row.items.with_noun("item"),
     "lost {row.lost.with_commas()}",
-    "needed {row.needed}",
-    "alone {row.alone}",
+    "needed {figure<T>(row.needed, unit, :nearest)}",
+    "alone {figure<T>(row.alone, unit, :nearest)}",
     "ahead of {row.ahead_of.with_commas()}",
   ]
 
@@ -108,8 +123,16 @@ fn source_name(name: Str) -> Text {
   if name.is_empty() { "(none)" } else { printf.replace_control_chars(name) }
 }
 
-fn delay_line<Span: Shown>(name: Str, delay: Span, caught: Int, items: Int) -> Text {
-  "{name}: {delay}, which catches {caught.with_commas()} of {items.with_noun("item")}"
+// A reader sets their buffer to this figure. If it were rounded down, it could miss their share.
+fn delay_line<T: Timestamp>(
+  name: Str,
+  delay: T.Span,
+  caught: Int,
+  items: Int,
+  unit: T.Span,
+) -> Text {
+  shown = figure<T>(delay, unit, :up)
+  "{name}: {shown}, which catches {caught.with_commas()} of {items.with_noun("item")}"
 }
 
 fn capacity_line(capacity: Count) -> Text {

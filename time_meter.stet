@@ -261,10 +261,15 @@ fn row_in_spans<T: Timestamp>(row: Row) -> SourceRow<T> {
 
 // Returns the profile, the worst items and the settings for this share, as lines of text. With two
 // or more sources, it ends with a section on them.
-pub fn TimeMeter.report(self, share: Share) -> Text {
-  text = report.of_times(self, share)
+//
+// With a `unit` above 0, latenesses and delays are shown as whole numbers of it. The recommended
+// delays are rounded up, so that they still catch the share, and the rest go to the nearest.
+pub fn TimeMeter.report(self, share: Share, unit: T.Span = 0) -> Text {
+  require unit >= 0
+
+  text = report.of_times(self, share, unit)
   if not @sources.has_several() { return text }
-  "{text}\n{report.of_sources(@by_source(share), row_limit: @worst.limit)}"
+  "{text}\n{report.of_sources(@by_source(share), row_limit: @worst.limit, unit: unit)}"
 }
 
 // The claims speak of every timestamp so far and its source, and of the meter's settings. The step

@@ -69,3 +69,14 @@ test "a negative resolution is refused" {
   expect accepts<Timecode>(0) and not accepts<Timecode>(-1)
   expect accepts<Moment>(0s) and not accepts<Moment>(-1us)
 }
+
+fn accepts_unit<T: Timestamp>(unit: T.Span) -> Bool {
+  tasks.isolated(() => { _ = TimeMeter<T>.new().report(1, unit) }) catch _ { return false }
+  true
+}
+
+test "a negative unit is refused" {
+  sim.allow_panics(2)
+  expect accepts_unit<Timecode>(0) and not accepts_unit<Timecode>(-1)
+  expect accepts_unit<Moment>(0s) and not accepts_unit<Moment>(-1us)
+}

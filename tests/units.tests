@@ -1,0 +1,123 @@
+// Asks for reports in a unit of the caller's choice.
+import disorder { TimeMeter }
+import ./feeds { meter_of, read_feed }
+
+const readings: List<Int> = [10_000, 20_000, 18_600, 18_000, 17_500, 30_000]
+
+fn meter_of_ints(times: [Int], resolution: u64 = 0) -> TimeMeter<Int> {
+  var meter = TimeMeter<Int>.new(resolution: resolution)
+  for time in times { meter.add(time) }
+  meter
+}
+
+fn unit_line(unit: Str) -> Text {
+  "Latenesses and delays are in units of {unit}. Counts go by their values before converting.\n"
+}
+
+// Returns the word that follows each use of the marker, without its comma.
+fn figures_after(report: Str, marker: Str) -> List<Text> {
+  report.split_text(marker)[1..].map(rest => {
+    word = rest.words().first() else panic("nothing follows {marker}")
+    "{word.trim_suffix(",")}"
+  })
+}
+
+test "a report in a unit" {
+  meter = meter_of_ints(readings, resolution: each(0, 2000))
+  expect meter.report(0.8, unit: 1000) == """
+    Latenesses and delays are in units of 1000. Counts go by their values before converting.
+    Profile:
+      order: mixed
+      out of order: 3 of 6 items
+      rising runs: 4, the longest of 2 items
+      falling runs: 1, the longest of 4 items
+      inversions: 6
+      greatest displacement: 3
+      reached beyond the window: 0 items
+      lateness: 50% within 0, 90% within 3, 99% within 3, 100% within 3
+    Most late:
+      #4 (17500) is 3 behind #1 (20000)
+      #3 (18000) is 2 behind #1 (20000)
+      #2 (18600) is 1 behind #1 (20000)
+    Most displaced:
+      #4 (17500) belongs before 3 of the earlier items
+      #3 (18000) belongs before 2 of the earlier items
+      #2 (18600) belongs before 1 of the earlier items
+    To catch 80%, use either:
+      delay: 2, which catches 5 of 6 items
+      capacity: 2 items
+    """
+}
+
+test "each report from one meter has its own unit" {
+  var meter = TimeMeter<Moment>.new()
+  for ms in readings { meter.add(Moment.from_ms(ms)) }
+  plain = meter.report(0.8)
+
+  seconds = meter.report(0.8, unit: 1s)
+  expect seconds.starts_with(unit_line("1s"))
+  expect figures_after(seconds, " within ") == ["0", "3", "3", "3"]
+  expect figures_after(seconds, " is ") == ["3", "2", "1"]
+  expect figures_after(seconds, "delay: ") == ["2"]
+
+  milliseconds = meter.report(0.8, unit: 1ms)
+  expect milliseconds.starts_with(unit_line("1ms"))
+  expect figures_after(milliseconds, " is ") == ["2500", "2000", "1400"]
+  expect figures_after(milliseconds, "delay: ") == ["2000"]
+
+  expect meter.report(0.8) == plain and meter.report(0.8, unit: 0s) == plain
+  expect plain.starts_with("Profile:") and figures_after(plain, "delay: ") == ["2s"]
+}
+
+test "items that round to 0 are still late, and keep their order" {
+  report = meter_of_ints([1000, 900, 800, 0, 2000, 3000]).report(1, unit: 1000)
+  expect report.contains("""
+    Most late:
+      #3 (0) is 1 behind #0 (1000)
+      #2 (800) is 0 behind #0 (1000)
+      #1 (900) is 0 behind #0 (1000)
+    """)
+  expect report.contains("out of order: 3 of 6 items")
+  expect report.contains("delay: 1, which catches 6 of 6 items")
+}
+
+test "the section on sources is in the unit too" {
+  report = meter_of(read_feed("a:30 b:110 a:10 b:120 a:40 b:130")).report(1, unit: 10)
+  expect report.starts_with(unit_line("10")) and report.count("units of") == 1
+  expect report.contains("  delay: 10, which catches 6 of 6 items")
+  expect report.ends_with("""
+    By source, to catch 100%:
+      fair delay: 10, which catches 6 of 6 items
+      split delay: 2, which catches 6 of 6 items
+      from a: 3 items, lost 0, needed 10, alone 2, ahead of 0
+      from b: 3 items, lost 0, needed 0, alone 0, ahead of 2
+      left out: 0 rows
+      most ahead: b, ahead of 2 items
+    """)
+}
+
+test "the greatest lateness and the greatest unit" {
+  meter = meter_of_ints([Int.max_value(), Int.min_value()])
+  expect figures_after(meter.report(1, unit: 1), "delay: ") == ["18446744073709551615"]
+  expect figures_after(meter.report(1, unit: u64.max_value()), "delay: ") == ["1"]
+  expect figures_after(meter.report(0.5, unit: 2), "delay: ") == ["0"]
+  expect figures_after(meter.report(0.5, unit: 2), " is ") == ["9223372036854775808"]
+}
+
+test "an empty meter's report only gains the line on the unit" {
+  meter = TimeMeter<Int>.new()
+  expect meter.report(1, unit: 1000) == unit_line("1000") + meter.report(1)
+}
+
+test "recommended delays are rounded up, and other figures to the nearest" {
+  report = meter_of(read_feed("a:2000 a:600 b:3000")).report(1, unit: 1000)
+  expect figures_after(report, "delay: ") == ["2", "2", "2"]
+  expect figures_after(report, " within ") == ["0", "1", "1", "1"]
+  expect figures_after(report, " is ") == ["1"]
+  expect report.contains("from a: 2 items, lost 0, needed 1, alone 1, ahead of 0")
+}
+
+test "a delay's count goes by its value before converting" {
+  report = meter_of_ints([1000, 900, 800]).report(0.5, unit: 1000)
+  expect report.contains("delay: 1, which catches 2 of 3 items")
+}
