@@ -1,6 +1,7 @@
 // Asks for reports in a unit of the caller's choice.
 import disorder { TimeMeter }
-import ./feeds { meter_of, read_feed }
+import ./feeds { SmallSource, meter_of, read_feed, share_of, small_feed, wide_feed }
+import ./model { Arrival, Percent, SmallKey, SmallSize }
 
 const readings: List<Int> = [10_000, 20_000, 18_600, 18_000, 17_500, 30_000]
 
@@ -120,4 +121,88 @@ test "recommended delays are rounded up, and other figures to the nearest" {
 test "a delay's count goes by its value before converting" {
   report = meter_of_ints([1000, 900, 800]).report(0.5, unit: 1000)
   expect report.contains("delay: 1, which catches 2 of 3 items")
+}
+
+type SmallUnit = u64 where 1 <= it <= 9
+type WideUnit = u64 where it > 0
+
+fn to_ticks(figure: Str) -> u64 { figure.to_u64() else panic("{figure} isn't plain digits") }
+
+// Rewrites the number that follows each use of the marker.
+fn convert_after(report: Str, marker: Str, convert: fn(u64) -> i128) -> Text {
+  pieces = report.split_text(marker)
+  var converted = "{pieces[0]}"
+  for at, figure in figures_after(report, marker) {
+    converted += "{marker}{convert(to_ticks(figure))}{pieces[at + 1][figure.size..]}"
+  }
+
+  converted
+}
+
+fn convert_by_hand(report: Str, unit: u64) -> Text {
+  var text = convert_after(report, "delay: ", span => model.enough_units(span, unit))
+  for marker in [" within ", " is ", " needed ", " alone "] {
+    text = convert_after(text, marker, span => model.nearest_units(span, unit))
+  }
+
+  unit_line("{unit}") + text
+}
+
+test "a unit converts every lateness and delay, and nothing else" (
+  items: List<(SmallSource, SmallKey)>,
+  examples: SmallSize,
+  resolution: SmallSize,
+  percent: Percent,
+  unit: SmallUnit,
+) {
+  meter = meter_of(small_feed(items), examples: examples, resolution: u64(resolution))
+  share = share_of(percent)
+  expect meter.report(share, unit) == convert_by_hand(meter.report(share), unit)
+}
+
+test "so it does for timestamps and units of any size" (
+  items: List<(SmallSource, Int)>,
+  percent: Percent,
+  unit: WideUnit,
+) {
+  meter = meter_of(wide_feed(items))
+  share = share_of(percent)
+  expect meter.report(share, unit) == convert_by_hand(meter.report(share), unit)
+}
+
+fn one_buffer_catches(feed: [Arrival], delay: u64, percent: Percent) -> Bool {
+  model.is_enough(model.admitted_with_delay(feed, delay).size, percent, feed.size)
+}
+
+fn catches_every_source(feed: [Arrival], delay: u64, percent: Percent) -> Bool {
+  admitted = model.admitted_with_delay(feed, delay)
+  model.sources(feed).all(name => {
+    caught = model.times_from(admitted, name).size
+    model.is_enough(caught, percent, model.times_from(feed, name).size)
+  })
+}
+
+fn split_buffers_catch(feed: [Arrival], delay: u64, percent: Percent) -> Bool {
+  streams = model.sources(feed).map(name => model.times_from(feed, name))
+  caught = streams.sum(times => model.released_with_delay(times, delay).size)
+  model.is_enough(caught, percent, feed.size)
+}
+
+fn is_fewest_units(figure: Str, unit: u64, will_do: fn(u64) -> Bool) -> Bool {
+  delay = to_ticks(figure) * unit
+  will_do(delay) and (delay == 0 or not will_do(delay - unit))
+}
+
+test "real buffers catch the share with a report's delays, and not with a unit less" (
+  items: List<(SmallSource, SmallKey)>,
+  percent: Percent,
+  unit: SmallUnit,
+) {
+  feed = small_feed(items)
+  delays = figures_after(meter_of(feed).report(share_of(percent), unit), "delay: ")
+  expect is_fewest_units(delays[0], unit, delay => one_buffer_catches(feed, delay, percent))
+  if model.sources(feed).size >= 2 {
+    expect is_fewest_units(delays[1], unit, delay => catches_every_source(feed, delay, percent))
+    expect is_fewest_units(delays[2], unit, delay => split_buffers_catch(feed, delay, percent))
+  }
 }
