@@ -1,4 +1,5 @@
 // Measures timestamps of a caller's own type.
+import big { Nat }
 import disorder { Share, TimeMeter, Timestamp }
 import sim
 import tasks
@@ -79,4 +80,74 @@ test "a negative unit is refused" {
   sim.allow_panics(2)
   expect accepts_unit<Timecode>(0) and not accepts_unit<Timecode>(-1)
   expect accepts_unit<Moment>(0s) and not accepts_unit<Moment>(-1us)
+}
+
+// Reports on two items, of which the second is late.
+fn report_on<T: Timestamp>(first: T, second: T, unit: T.Span) -> Text {
+  var meter = TimeMeter<T>.new()
+  for time in [first, second] { meter.add(time) }
+  meter.report(1, unit)
+}
+
+fn shows(report: Str, lateness: Str, delay: Str) -> Bool {
+  report.contains(" is {lateness} behind") and report.contains("delay: {delay},")
+}
+
+test "a unit is in the caller's own type" {
+  report = report_on(Timecode { second: 2, frame: 0 }, Timecode { second: 0, frame: 2 }, Frames(3))
+  expect report.contains("units of 3.") and shows(report, lateness: "1", delay: "2")
+}
+
+data Day { number: u16 }
+Day is Ordered
+
+Day is Timestamp {
+  fn ticks(self) -> Int { @number }
+  fn span_of(ticks: u64) -> Duration { 24h * Int(ticks) }
+  fn ticks_in(span: Duration) -> u64 { u64(span / 24h) }
+}
+
+test "a unit needn't be a whole number of ticks" {
+  (first, second) = (Day { number: 5 }, Day { number: 0 })
+  expect shows(report_on(first, second, 1h), lateness: "120", delay: "120")
+  expect shows(report_on(first, second, 36h), lateness: "3", delay: "4")
+}
+
+// Its spans are in attoseconds.
+data Second { number: u16 }
+Second is Ordered
+
+const attoseconds_per_second: i128 = 1_000_000_000_000_000_000
+
+Second is Timestamp {
+  fn ticks(self) -> Int { @number }
+  fn span_of(ticks: u64) -> i128 { attoseconds_per_second * ticks }
+  fn ticks_in(span: i128) -> u64 { u64(span / attoseconds_per_second) }
+}
+
+test "neither a figure nor a unit's ticks need fit in 64 bits" {
+  (first, second) = (Second { number: 50 }, Second { number: 0 })
+  figure = "50" + "0".repeat(18)
+  expect shows(report_on(first, second, 1), lateness: figure, delay: figure)
+  expect shows(report_on(first, second, i128.max_value()), lateness: "0", delay: "1")
+}
+
+data Beat { number: u8 }
+Beat is Ordered
+
+Beat is Timestamp {
+  fn ticks(self) -> Int { @number }
+  fn span_of(ticks: u64) -> F64 { F64(ticks) }
+  fn ticks_in(span: F64) -> u64 { u64(span.to_int_clamped(0, 255)) }
+}
+
+test "a unit can be a float" {
+  (first, second) = (Beat { number: 1 }, Beat { number: 0 })
+  expect shows(report_on(first, second, 0.75), lateness: "1", delay: "2")
+  expect shows(report_on(first, second, 0.001), lateness: "1000", delay: "1000")
+  expect shows(report_on(first, second, F64.infinity()), lateness: "0", delay: "1")
+
+  // This unit takes the most doublings.
+  figure = Nat.from_u64(2).pow(1074).decimal()
+  expect shows(report_on(first, second, F64.from_bits(1)), lateness: figure, delay: figure)
 }
