@@ -1,5 +1,6 @@
 // Laws about whole streams, stated on functions that use the meters as a caller would. This file is
 // only here for its proofs.
+import big { Nat }
 import ./key_meter { Displaced, KeyMeter, known_displacements }
 import ./measures/arrivals { Arrival, latenesses_from, own_latenesses, times_from, times_of }
 import ./measures/count { Count }
@@ -11,6 +12,7 @@ import ./measures/spread { within }
 import ./measures/window { greater_keys }
 import ./time_meter { BySource, Late, Suggestion, TimeMeter }
 import ./timestamp { Timestamp }
+import ./units { Rounding, is_rounded }
 import ./measures/findings
 
 pub data Findings<T: Timestamp> {
@@ -366,6 +368,25 @@ fn meter_of<T: Timestamp>(
   }
 
   meter
+}
+
+// A figure is less than one unit away from its span, and is never short of it if it's rounded up.
+pub fn units_for_ints(span: u64, unit: u64, rounding: Rounding) -> Nat {
+  require unit > 0
+  claim is_rounded(result.value(), span, unit, rounding)
+  claim span - unit < result.value() * unit < span + unit
+  claim if rounding == :up { result.value() * unit >= span }
+
+  units.count<Int>(span, unit, rounding)
+}
+
+pub fn units_for_moments(span: Duration, unit: Duration, rounding: Rounding) -> Nat {
+  require span >= 0s and unit > 0s
+  claim is_rounded(result.value(), span.micros(), unit.micros(), rounding)
+  claim (result.value() * unit.micros() - span.micros()).abs() < unit.micros()
+  claim if rounding == :up { result.value() * unit.micros() >= span.micros() }
+
+  units.count<Moment>(span, unit, rounding)
 }
 
 spec fn none_trails_by_more(times: [Int], delay: Int) -> Bool {

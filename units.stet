@@ -11,6 +11,9 @@ const most_doublings = 2100
 // A span can be an i128 or a float, so no fixed size holds every count.
 pub fn count<T: Timestamp>(span: T.Span, unit: T.Span, rounding: Rounding) -> Nat {
   require span >= 0 and unit > 0
+  claim if spans_are_ticks<T>() {
+    is_rounded(result.value(), T.ticks_in(span), T.ticks_in(unit), rounding)
+  }
 
   (whole, rest) = divide<T>(span, unit) catch _ { panic("a unit that's doubled outgrows any span") }
   goes_up = match rounding {
@@ -25,7 +28,12 @@ pub fn count<T: Timestamp>(span: T.Span, unit: T.Span, rounding: Rounding) -> Na
 // needn't be a whole number of them, as with 1h for timestamps that count days. Spans can only be
 // added, subtracted and compared, so this divides by twice the unit, and then looks for one more.
 fn divide<T: Timestamp>(span: T.Span, unit: T.Span) -> (Nat, T.Span) {
+  require span >= 0 and unit > 0
   max_depth most_doublings
+  claim if succeeds and spans_are_ticks<T>() {
+    0 <= result.1 < unit
+      and result.0.value() * T.ticks_in(unit) + T.ticks_in(result.1) == T.ticks_in(span)
+  }
 
   if span < unit { return (Nat.zero(), span) }
 
@@ -38,3 +46,22 @@ fn divide<T: Timestamp>(span: T.Span, unit: T.Span) -> (Nat, T.Span) {
 }
 
 fn plus_one(number: Nat) -> Nat { number.add(Nat.from_u64(1)) }
+
+// Every span is a whole number of ticks, as it is for Ints and Moments. The claims need that, since
+// they can only multiply ticks.
+spec fn spans_are_ticks<T: Timestamp>() -> Bool {
+  every longer: T.Span, shorter: T.Span {
+    if 0 <= shorter < longer {
+      T.ticks_in(longer - shorter) > 0
+        and T.ticks_in(longer - shorter) == T.ticks_in(longer) - T.ticks_in(shorter)
+    }
+  }
+}
+
+pub spec fn is_rounded(units: Int, span: Int, unit: Int, rounding: Rounding) -> Bool {
+  excess = units * unit - span
+  match rounding {
+    :nearest => -unit < 2 * excess <= unit
+    :up => 0 <= excess < unit
+  }
+}
