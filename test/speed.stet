@@ -10,13 +10,14 @@ const time_limit = 10s
 
 type Shape = sorted | equal | reversed | shuffled | one_far_ahead
 
-data Settings { window: Size = 10_000, examples: Size = 5, resolution: u64 = 0 }
+data Settings { window: Size = 10_000, examples: Size = 5, resolution: u64 = 0, unit: u64 = 0 }
 
 const extremes: List<Settings> = [
   Settings { window: 0, examples: 0 },
   Settings { window: items },
   Settings { examples: items / 3 },
   Settings { examples: items },
+  Settings { examples: items, unit: 1 },
   Settings { resolution: u64.max_value() },
 ]
 
@@ -39,7 +40,7 @@ fn is_in_time(times: [Int], settings: Settings) -> Bool {
     if Clock.monotonic() > deadline { return false }
   }
 
-  not meter.report(0.99).is_empty() and Clock.monotonic() <= deadline
+  not meter.report(0.99, settings.unit).is_empty() and Clock.monotonic() <= deadline
 }
 
 fn main() -> u8 {
