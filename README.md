@@ -37,7 +37,7 @@ A `TimeMeter<Moment>` gives delays as Durations. A `TimeMeter<Int>` takes any un
 | `most_late()`, `most_displaced()` | `most_displaced()` | The worst items, with their positions (from 0), keys and labels |
 | `suggest(share)` | `capacity_for(share)` | The delay, how many items it catches and the capacity, or just the capacity |
 | `by_source(share)` | | A row for each source, the fair and split delays, and the source that's most ahead |
-| `report(share)` | `report(share)` | The findings as text |
+| `report(share, unit)` | `report(share)` | The findings as text. The unit is optional |
 
 A share is an exact decimal from 0 to 1, with up to nine places. To read one from text, use `Fraction.read` and then `Share.of`.
 
@@ -81,6 +81,35 @@ Rows go by most lost, then by greatest needed, then by which source was seen fir
 | `fair` | Every source's items, in one buffer | You need one ordered stream, and every source matters. It's the longest, since the source that needs most sets it for all |
 | `split` | All the items, with a buffer for each source | You only need each source's items in order. It's the shortest, since a clock that's off by a steady amount adds nothing to it. It can still lose much of one source, so look at `alone` |
 
+## A report in your unit
+
+Give a TimeMeter's `report` a unit, and it shows latenesses and delays as whole numbers of that. A unit has the same type as the delays, such as `1ms` for Moments or `1_000_000` for Ints in nanoseconds. The default, 0, means none.
+
+```stet
+var meter = TimeMeter<Moment>.new()
+for ms in [10_000, 20_000, 18_600] { meter.add(Moment.from_ms(ms)) }
+Console.print(meter.report(1, unit: 1s))
+```
+
+```text
+Latenesses and delays are in units of 1s. Counts go by their values before converting.
+Profile:
+  …
+  lateness: 50% within 0, 90% within 1, 99% within 1, 100% within 1
+Most late:
+  #2 (1970-01-01T00:00:18.600Z) is 1 behind #1 (1970-01-01T00:00:20.000Z)
+…
+To catch 100%, use either:
+  delay: 2, which catches 3 of 3 items
+  capacity: 1 item
+```
+
+- **The delay, the fair delay and the split delay are rounded up,** so you can copy them into your settings. Here the late item is 1.4s behind, and a delay of 1s would miss it.
+- **The other figures go to the nearest,** and a half goes up. That includes a row's needed and alone, so those can be a little short of what the source needs.
+- Counts, and which examples and rows are shown, are the same as without a unit. So a late item can be "0 behind", and a delay that was rounded up may catch more items than it says.
+
+It works for your own timestamps too, even if the unit isn't a whole number of their ticks.
+
 ## Your own timestamps
 
 A TimeMeter takes any ordered type that's a `Timestamp`. Only a type of your own can be made one, so convert a u32 or a Duration to an Int, or wrap it. Say how many whole ticks a value has, and how ticks convert to and from the type that you want for delays:
@@ -123,6 +152,7 @@ A meter keeps its window, up to twice as many examples as you asked for, and a c
 - A resolution doesn't bound the memory after a timestamp that's far in the future. Every later item trails that one, each by its own amount, and the delay is as long. Ten million such items took 360 MB, so leave out timestamps that can't be right.
 - Once there's a second source, the meter also keeps about 500 bytes and the name for each source, and a count for each distinct lateness and own lateness of each. Three million items from 10,000 sources, with 200ms of jitter in microseconds, took 2 s and 190 MB with their report, or 21 MB with a resolution of 10ms. 300,000 items that each had their own source took 0.4 s and 160 MB. A source is never forgotten, so put an item's id in its label.
 - With one source or none, adding items and reporting cost nothing extra. `by_source` then works on copies of the counts.
+- A unit only costs anything in the report that has it. With 300,000 examples of each kind and 100,000 rows, it took that from 0.6 s to 1.1 s.
 - A very large window slows `add` on a very scrambled stream. Ten million shuffled Ints took 2 s with the default window, and 30 s with one that held them all.
 
 ## What's proved
@@ -138,12 +168,13 @@ These hold for every stream that a `TimeMeter<Int>` or a `TimeMeter<Moment>` is 
 - **The examples** are the worst items, worst first and earliest first among equals, with displacements ranked by what's known. An item that's in order is never one, and any other is only left out if the list is full of items that rank above it. Each has its item's position, key, and lateness or displacement, and a late one names the first item that had the timestamp which it trails.
 - **The fair delay** catches at least the share of every source's items, and **the split delay** catches the share of all the items, going by own lateness. No smaller delay would do, or with a resolution, no smaller multiple of it, and their counts are right. Each is a multiple of the resolution unless it's the worst lateness (for split, the worst own lateness), and is never more than that.
 - **The rows** have each source once, in the order given above, with its true items, lost and ahead of. Needed and alone are enough, and are the smallest, in the same way as those delays. The items add up to the feed's, and the losses to just what the feed's delay misses. The source that's called most ahead is the right one.
+- **Converting to a unit** rounds any lateness or delay rightly, whether up or to the nearest. The number is less than one unit away, and is never short if it's rounded up. Which figures a report converts, and which way, is only tested.
 - **A sorted stream,** with or without ties, has nothing out of order, no fall and no examples, and gets a delay and a capacity of 0.
 
 The proofs cover calls that return, and stop at the values that those calls give. These are only tested:
 - That real buffers catch as many items as the definitions say, by playing streams through them.
-- Reports, labels and the default settings.
-- Other types of key, and your own timestamps, apart from the three rules that your program proves of them. A script checks that right and wrong timestamps are accepted and refused.
+- Reports, labels and the default settings. That includes that a unit changes nothing else, and that real buffers catch the share with the delays that a report gives in a unit.
+- Other types of key, and your own timestamps and their units, apart from the three rules that your program proves of them. A script checks that right and wrong timestamps are accepted and refused.
 - That no call panics, on up to three million items, and that no setting makes 300,000 items slow. Nor does a source for each item, or 10,000 sources for three million.
 
-A share's range, and that a resolution isn't negative, are checked at run time.
+A share's range, and that a resolution or a unit isn't negative, are checked at run time.
