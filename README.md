@@ -157,24 +157,25 @@ A meter keeps its window, up to twice as many examples as you asked for, and a c
 
 ## What's proved
 
-These hold for every stream that a `TimeMeter<Int>` or a `TimeMeter<Moment>` is given, with any settings. Those that apply to a KeyMeter hold for a `KeyMeter<Int>`. "Catches" is as defined above.
+These hold for a `TimeMeter<Int>`, a `TimeMeter<Moment>` and a `KeyMeter<Int>`, with any stream and any settings. "Catches" is as defined in "What it measures".
 
-- **The delay** catches at least the share that you asked for, and the counts of items and of those caught are right. No smaller delay would do, or with a resolution, no smaller multiple of it. It's never more than the worst lateness, and if it's less, it's a multiple of the resolution.
+- **The delay** catches at least the share that you asked for. **The fair delay** catches that share of every source's items, and **the split delay** catches it with a buffer for each source. Their counts of items, and of those caught, are right.
+- **No smaller delay would do,** for any of the three. With a resolution, each is rounded up to a multiple of it, but never past the worst lateness (for split, the worst own lateness).
 - **The lateness** that `add` returns is the true one.
-- **A displacement** is the true one, unless a greater key has left the window. Just then it's a lower bound: the greater keys in the window plus one, which is never too high.
-- **The profile** has the true numbers of items, of those out of order and of those that reached beyond the window. Its inversions and greatest displacement are exact if no item reached beyond. Otherwise they're lower bounds: the sum and the greatest of what's known of each item.
-- **The runs** have the true counts and lengths. For Ints, a stream is rightly called sorted, reversed or mixed, and a key that equals the one before it is never a fall, and adding it leaves the numbers of runs as they were.
-- **An exact capacity** catches the share. No capacity below the one that's given would, even if that's a lower bound. It's exact whenever no item reached beyond the window.
-- **The examples** are the worst items, worst first and earliest first among equals, with displacements ranked by what's known. An item that's in order is never one, and any other is only left out if the list is full of items that rank above it. Each has its item's position, key, and lateness or displacement, and a late one names the first item that had the timestamp which it trails.
-- **The fair delay** catches at least the share of every source's items, and **the split delay** catches the share of all the items, going by own lateness. No smaller delay would do, or with a resolution, no smaller multiple of it, and their counts are right. Each is a multiple of the resolution unless it's the worst lateness (for split, the worst own lateness), and is never more than that.
-- **The rows** have each source once, in the order given above, with its true items, lost and ahead of. Needed and alone are enough, and are the smallest, in the same way as those delays. The items add up to the feed's, and the losses to just what the feed's delay misses. The source that's called most ahead is the right one.
-- **Converting to a unit** rounds any lateness or delay rightly, whether up or to the nearest. The number is less than one unit away, and is never short if it's rounded up. Which figures a report converts, and which way, is only tested.
+- **A displacement** is exact, unless a greater key has left the window. If one has, it's a lower bound: the greater keys in the window plus one, which is never too high.
+- **The profile** rightly counts the items, those out of order and those that reached beyond the window. Its inversions and greatest displacement are the sum and the greatest of the items' displacements. They're exact if all of those are, and lower bounds otherwise.
+- **The runs** have the true counts and lengths. For Ints, a stream is rightly called sorted, reversed or mixed, and repeating the last key never adds a fall or a run.
+- **The capacity** is never more than the share needs, and if it's called exact, it catches the share. It's exact whenever no item reached beyond the window.
+- **The examples** are the worst items that are out of order, as many as the limit allows, worst first and earliest first among equals. One that reached beyond the window is ranked by its lower bound, so the truly most displaced item can be missed. Each has the right position, key, and lateness or displacement. A late one names the first item that had the timestamp which it trails.
+- **The rows** of `by_source` have each source once, in the order given above, and all their figures are right. A resolution rounds needed and alone up, as it does the delays. The items add up to the feed's, and the losses to just what the feed's delay misses. The source that's called most ahead is the right one.
+- **Converting to a unit** rounds any lateness or delay rightly, whether up or to the nearest. The number is less than one unit away, and is never short if it's rounded up.
 - **A sorted stream,** with or without ties, has nothing out of order, no fall and no examples, and gets a delay and a capacity of 0.
 
-The proofs cover calls that return, and stop at the values that those calls give. These are only tested:
+The proofs cover the values that calls return, and not the text of a report. These are only tested:
 - That real buffers catch as many items as the definitions say, by playing streams through them.
-- Reports, labels and the default settings. That includes that a unit changes nothing else, and that real buffers catch the share with the delays that a report gives in a unit.
-- Other types of key, and your own timestamps and their units, apart from the three rules that your program proves of them. A script checks that right and wrong timestamps are accepted and refused.
-- That no call panics, on up to three million items, and that no setting makes 300,000 items slow. Nor does a source for each item, or 10,000 sources for three million.
+- Reports, labels and the default settings. For a report in a unit, that includes which figures it converts, which way it rounds them, that its delays still catch the share, and that nothing else changes.
+- Other types of key, and your own timestamps, apart from the three rules that your program proves of them. A script checks that right and wrong timestamps are accepted and refused. Even an accepted one can get too long a delay, if the resolution isn't a whole number of its ticks or the unit is a float (see REVIEWS.md).
+- That no call panics, on up to three million items.
+- That it stays fast with 300,000 items at each setting's extremes, with a source for each of 300,000 items, and with three million items from 10,000 sources.
 
 A share's range, and that a resolution or a unit isn't negative, are checked at run time.
