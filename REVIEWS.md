@@ -74,3 +74,53 @@ All of it was from a separate program that added the package.
 - Floats with both zeros, infinities and NaNs, and floats inside records, lists and tuples.
 - Ten million items that were shuffled, nearly all tied, or spaced by 2^32, and three million text keys. Each took at most 16 s with its report.
 - A timestamp whose ticks are out of order, which `stet prove` rightly refused.
+
+## 2027-01-08, a second review, at 55b4b6c
+
+I found no new kind of bug. But bug 2 above is wider than it says, since units of 0.001 and 0.1 go wrong too.
+
+### More of bug 2: with spans in float seconds, a unit of one tick adds a unit
+
+These are whole milliseconds, with delays in seconds. The importing program's `stet prove` accepts the type.
+
+```stet
+import local/disorder { TimeMeter, Timestamp }
+
+data Millis { number: u32 }
+Millis is Ordered
+
+Millis is Timestamp {
+  fn ticks(self) -> Int { Int(@number) }
+  fn span_of(ticks: u64) -> F64 { F64(ticks) / 1000.0 }
+  fn ticks_in(span: F64) -> u64 { u64((span * 1000.0).round().to_int_clamped(0, 4294967295)) }
+}
+
+fn main() {
+  var meter = TimeMeter<Millis>.new()
+  for n in [17, 0] { meter.add(Millis { number: u32(n) }) }
+  Console.print(meter.report(1, unit: 0.001))
+}
+```
+
+- **Right answer: "delay: 17".** The item is 17 ticks late, the unit is one tick, and the delay is 0.017 without a unit.
+- **It gave "delay: 18",** under an example that's "17 behind", against rules 2 and 10. Of the latenesses from 1ms to 10s, 3,650 in 10,000 get a wrong delay.
+- **A half can go down.** With 250 in place of 17 and a unit of 0.1, the example is "2 behind", where the ticket's rounding gives 3. Of the 100 halves up to 10s, 86 are wrong.
+- With spans of `Decimal(3)`, all of those are right.
+
+### For the owner to decide
+
+- **Asking for the delay as the feed runs can take over a minute.** 100,000 Ints, 1,000 apart with a jitter of 200,000, took 79 s with `suggest(0.99)` after each. A million with nanosecond jitter, asked every 1,000 items, took 13 s. README.md warns of this, and its cure works: a resolution of 1000 cut the first to 0.3 s. But the default is the slow one.
+- **A type of span that's too small can pass `stet prove` and a release.** README.md suggests that it's reported, and it is if `span_of` wraps. But a u32 timestamp whose `span_of` is `u16(ticks)` was accepted, and adding 70000 and then 0 panicked. The panic is in the caller's own conversion, so I don't count it as a bug.
+- **Two of README.md's hints on rows can blame the wrong thing.** The figures are as specified.
+  - a:10000 a:9999 b:20000 b:15000, with a resolution of 1000 and a share of 1, gives a "needed 1000, alone 1". README.md reads that as "just behind the other sources", but a trails only itself, and the report doesn't mention the resolution.
+  - Nine good sources took turns with a tenth whose clock was stuck at 0. The report called a good one "most ahead", of all the late items, which README.md says may be a fast clock. The stuck one did get the first row.
+
+### What I tried
+
+All of it was from separate programs that added the package, and the rest behaved.
+- 240 streams of up to 22,000 text, float and tuple keys, with windows from 511 to 30,000. They had jitter at the window's edge, saw teeth, reversed blocks and long ties. Every displacement matched a model in Python, and five capacities for each stream agreed with a real buffer.
+- Keys that are lists, records, Bools, Chars, u64s, i128s, F32s, Durations, Decimals, ranged Ints and Frozen text.
+- Timestamps that are distinct or ranged numbers, or wrap a u64, a Duration or a Moment, and every lateness and unit of a u8 span. Spans that lose precision were rightly refused, and so were wrong timestamps in programs that never ask for a report.
+- README.md's examples, the demo, shares read from odd text, a copy of a meter, and four tasks that feed one meter.
+- Builds for JavaScript and WebAssembly, whose reports on extreme Ints and non-ASCII keys matched the native ones. `stet prove deps`, and a caller's own claim that rests on the package's.
+- Fifty million labeled items from four sources (13 s and 13 MB), three million reversed in a window that held them all (8 s), 100,000 meters at once, 2 KB keys and a 100 KB label.
