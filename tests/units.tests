@@ -118,6 +118,27 @@ test "recommended delays are rounded up, and other figures to the nearest" {
   expect report.contains("from a: 2 items, lost 0, needed 1, alone 1, ahead of 0")
 }
 
+test "a wait of less than half a unit isn't shown as none" {
+  report = meter_of(read_feed("a:10000 b:20000 b:19600")).report(1, unit: 1000)
+  expect figures_after(report, " within ") == ["0", "1", "1", "1"]
+  expect figures_after(report, " is ") == ["0"]
+  expect figures_after(report, "delay: ") == ["1", "1", "1"]
+  expect report.contains("from b: 2 items, lost 0, needed 1, alone 1,")
+  expect report.contains("from a: 1 item, lost 0, needed 0, alone 0,")
+}
+
+test "a wait is only rounded up if it isn't a whole number of units" {
+  meter = meter_of(read_feed("a:10000 b:20000 a:19000 a:18600"))
+  coarse = meter.report(1, unit: 1000)
+  expect figures_after(coarse, "100% within ") == ["2"]
+  expect figures_after(coarse, " is ") == ["1", "1"]
+  expect coarse.contains("from a: 3 items, lost 0, needed 2, alone 1,")
+
+  fine = meter.report(1, unit: 200)
+  expect figures_after(fine, "100% within ") == ["7"]
+  expect fine.contains("from a: 3 items, lost 0, needed 7, alone 2,")
+}
+
 test "a delay's count goes by its value before converting" {
   report = meter_of_ints([1000, 900, 800]).report(0.5, unit: 1000)
   expect report.contains("delay: 1, which catches 2 of 3 items")
