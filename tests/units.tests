@@ -195,12 +195,13 @@ fn one_buffer_catches(feed: [Arrival], delay: u64, percent: Percent) -> Bool {
   model.is_enough(model.admitted_with_delay(feed, delay).size, percent, feed.size)
 }
 
+fn catches_source(feed: [Arrival], name: Str, delay: u64, percent: Percent) -> Bool {
+  caught = model.times_from(model.admitted_with_delay(feed, delay), name).size
+  model.is_enough(caught, percent, model.times_from(feed, name).size)
+}
+
 fn catches_every_source(feed: [Arrival], delay: u64, percent: Percent) -> Bool {
-  admitted = model.admitted_with_delay(feed, delay)
-  model.sources(feed).all(name => {
-    caught = model.times_from(admitted, name).size
-    model.is_enough(caught, percent, model.times_from(feed, name).size)
-  })
+  model.sources(feed).all(name => catches_source(feed, name, delay, percent))
 }
 
 fn split_buffers_catch(feed: [Arrival], delay: u64, percent: Percent) -> Bool {
@@ -214,16 +215,34 @@ fn is_fewest_units(figure: Str, unit: u64, will_do: fn(u64) -> Bool) -> Bool {
   will_do(delay) and (delay == 0 or not will_do(delay - unit))
 }
 
-test "real buffers catch the share with a report's delays, and not with a unit less" (
+test "real buffers catch the share with each wait in a report, and not with a unit less" (
   items: List<(SmallSource, SmallKey)>,
   percent: Percent,
   unit: SmallUnit,
 ) {
   feed = small_feed(items)
-  delays = figures_after(meter_of(feed).report(share_of(percent), unit), "delay: ")
+  meter = meter_of(feed)
+  report = meter.report(share_of(percent), unit)
+  for part in [50, 90, 99, 100] {
+    figure = figures_after(report, " {part}% within ")[0]
+    expect is_fewest_units(figure, unit, delay => one_buffer_catches(feed, delay, part))
+  }
+
+  delays = figures_after(report, "delay: ")
   expect is_fewest_units(delays[0], unit, delay => one_buffer_catches(feed, delay, percent))
-  if model.sources(feed).size >= 2 {
-    expect is_fewest_units(delays[1], unit, delay => catches_every_source(feed, delay, percent))
-    expect is_fewest_units(delays[2], unit, delay => split_buffers_catch(feed, delay, percent))
+  if model.sources(feed).size < 2 { return }
+
+  expect is_fewest_units(delays[1], unit, delay => catches_every_source(feed, delay, percent))
+  expect is_fewest_units(delays[2], unit, delay => split_buffers_catch(feed, delay, percent))
+
+  (needed, alone) = (figures_after(report, " needed "), figures_after(report, " alone "))
+  for at, row in meter.by_source(share_of(percent)).rows {
+    own = feed.filter(item => item.source == row.name)
+    expect is_fewest_units(
+      needed[at],
+      unit,
+      delay => catches_source(feed, row.name, delay, percent),
+    )
+    expect is_fewest_units(alone[at], unit, delay => one_buffer_catches(own, delay, percent))
   }
 }
