@@ -1,12 +1,11 @@
 # Notes
 
 ## Open questions
-- May a report in a unit round its recommended delays up? The ticket on units says to round to the nearest. But a delay of 1400 in units of 1000 would then read 1, and a buffer set to that would miss the share, against rules 1, 7 and 8. So the delay, the fair delay and the split delay are rounded up, and the unit counts as a resolution that I chose in rules 2, 7 and 8.
-- Should a row's needed and alone be rounded up too? They describe a source, and no rule below makes them recommendations, so they go to the nearest, as that ticket says. A row can then read "needed 1" under "fair delay: 2".
+None.
 
 ## Rules that must always hold
 1. The delay that I'm recommended would really have caught the share of my items that I asked for.
-2. I'm never told to wait longer than that takes, apart from rounding up to a resolution that I chose.
+2. For any kind of timestamp, I'm never told to wait longer than that takes, apart from rounding up to a resolution that I chose. A unit counts as one, here and in rules 7 and 8.
 3. Equal keys never count as disorder, and my sorted stream needs no delay and no buffer.
 4. A displacement that's called exact is the true one. One that reaches beyond the window is called a lower bound, and is never more than the true one.
 5. A buffer capacity that's called exact is the smallest that would have put my share of items in order. Otherwise no smaller one would have.
@@ -16,6 +15,7 @@
 9. The rows' items add up to the feed's, and their losses to just what the feed's delay misses.
 10. A figure in my unit is less than one unit away from the figure that I'd get without it.
 11. A unit changes nothing but that report's text.
+12. A report never shows a wait that's too short for the share that it speaks of, in any unit.
 
 ## Other rules
 - A delay "catches" an item that's within its watermark, even though a buffer could sometimes still put a later one in order.
@@ -34,6 +34,6 @@
 - With two or more sources, a report ends with a section on them. It has both delays with their counts, as many rows as the limit on examples, and how many rows it left out, even if that's 0.
 - That section names the source that's ahead of the most items, even if its row was left out, and the first seen among equals. If all have 0, it has no such line.
 - A report replaces the control characters in keys, labels and sources' names, and shows the empty name as "(none)". So two sources can look alike there, though they keep their own rows.
-- A report on timestamps can have a unit. It rounds the delay, the fair delay and the split delay up to whole units. The profile's latenesses, the late examples, needed and alone go to the nearest, and a half goes up.
+- A report on timestamps can have a unit. It rounds the three delays, needed, alone and the profile's "within" figures up to whole units. The late examples go to the nearest, and a half goes up.
 - A unit is a span, and needn't be a whole number of a timestamp's ticks, or a multiple of the resolution. It converts the figures that the resolution has already rounded.
 - A unit of 0 means none. A negative one panics, as a negative resolution does, even if the meter is empty.

@@ -95,7 +95,7 @@ Console.print(meter.report(1, unit: 1s))
 Latenesses and delays are in units of 1s. Counts go by their values before converting.
 Profile:
   …
-  lateness: 50% within 0, 90% within 1, 99% within 1, 100% within 1
+  lateness: 50% within 0, 90% within 2, 99% within 2, 100% within 2
 Most late:
   #2 (1970-01-01T00:00:18.600Z) is 1 behind #1 (1970-01-01T00:00:20.000Z)
 …
@@ -104,8 +104,8 @@ To catch 100%, use either:
   capacity: 1 item
 ```
 
-- **The delay, the fair delay and the split delay are rounded up,** so you can copy them into your settings. Here the late item is 1.4s behind, and a delay of 1s would miss it.
-- **The other figures go to the nearest,** and a half goes up. That includes a row's needed and alone, so those can be a little short of what the source needs.
+- **Every wait is rounded up,** so you can copy it into your settings. Those are the three delays, a row's needed and alone, and the profile's "within" figures. Here the late item is 1.4s behind, and a delay of 1s would miss it.
+- **The late examples go to the nearest,** and a half goes up.
 - Counts, and which examples and rows are shown, are the same as without a unit. So a late item can be "0 behind", and a delay that was rounded up may catch more items than it says.
 
 It works for your own timestamps too, even if the unit isn't a whole number of their ticks.
@@ -173,7 +173,7 @@ These hold for a `TimeMeter<Int>`, a `TimeMeter<Moment>` and a `KeyMeter<Int>`, 
 
 The proofs cover the values that calls return, and not the text of a report. These are only tested:
 - That real buffers catch as many items as the definitions say, by playing streams through them.
-- Reports, labels and the default settings. For a report in a unit, that includes which figures it converts, which way it rounds them, that its delays still catch the share, and that nothing else changes.
+- Reports, labels and the default settings. For a report in a unit, that includes which figures it converts, which way it rounds them, that its waits still catch their shares, and that nothing else changes.
 - Other types of key, and your own timestamps, apart from the three rules that your program proves of them. A script checks that right and wrong timestamps are accepted and refused. Even an accepted one can get too long a delay, if the resolution isn't a whole number of its ticks or the unit is a float (see REVIEWS.md).
 - That no call panics, on up to three million items.
 - That it stays fast with 300,000 items at each setting's extremes, with a source for each of 300,000 items, and with three million items from 10,000 sources.

@@ -21,7 +21,7 @@ pub fn of_keys<K: Ordered + Copy + Owned + Shown>(meter: KeyMeter<K>, share: Sha
 
 pub fn of_times<T: Timestamp>(meter: TimeMeter<T>, share: Share, unit: T.Span) -> Text {
   spread = percentiles.map(part => {
-    "{percent(part)} within {figure<T>(meter.suggest(part).delay, unit, :nearest)}"
+    "{percent(part)} within {wait<T>(meter.suggest(part).delay, unit)}"
   })
 
   suggestion = meter.suggest(share)
@@ -74,6 +74,9 @@ fn figure<T: Timestamp>(span: T.Span, unit: T.Span, rounding: Rounding) -> Text 
   if unit == 0 { "{span}" } else { units.count<T>(span, unit, rounding).decimal() }
 }
 
+// A reader may set their buffer to this figure. If it were rounded down, it could miss their share.
+fn wait<T: Timestamp>(span: T.Span, unit: T.Span) -> Text { figure<T>(span, unit, :up) }
+
 fn profile_lines(profile: Profile) -> List<Text> {
   [
     "order: {profile.runs.order()}",
@@ -111,8 +114,8 @@ fn source_line<T: Timestamp>(row: SourceRow<T>, unit: T.Span) -> Text {
   figures = [
     row.items.with_noun("item"),
     "lost {row.lost.with_commas()}",
-    "needed {figure<T>(row.needed, unit, :nearest)}",
-    "alone {figure<T>(row.alone, unit, :nearest)}",
+    "needed {wait<T>(row.needed, unit)}",
+    "alone {wait<T>(row.alone, unit)}",
     "ahead of {row.ahead_of.with_commas()}",
   ]
 
@@ -123,7 +126,6 @@ fn source_name(name: Str) -> Text {
   if name.is_empty() { "(none)" } else { printf.replace_control_chars(name) }
 }
 
-// A reader sets their buffer to this figure. If it were rounded down, it could miss their share.
 fn delay_line<T: Timestamp>(
   name: Str,
   delay: T.Span,
@@ -131,7 +133,7 @@ fn delay_line<T: Timestamp>(
   items: Int,
   unit: T.Span,
 ) -> Text {
-  shown = figure<T>(delay, unit, :up)
+  shown = wait<T>(delay, unit)
   "{name}: {shown}, which catches {caught.with_commas()} of {items.with_noun("item")}"
 }
 

@@ -262,8 +262,8 @@ fn row_in_spans<T: Timestamp>(row: Row) -> SourceRow<T> {
 // Returns the profile, the worst items and the settings for this share, as lines of text. With two
 // or more sources, it ends with a section on them.
 //
-// With a `unit` above 0, latenesses and delays are shown as whole numbers of it. The recommended
-// delays are rounded up, so that they still catch the share, and the rest go to the nearest.
+// With a `unit` above 0, latenesses and delays are shown as whole numbers of it. The late
+// examples go to the nearest, and the rest are rounded up, so that they still catch their shares.
 pub fn TimeMeter.report(self, share: Share, unit: T.Span = 0) -> Text {
   require unit >= 0
 

@@ -110,12 +110,12 @@ test "an empty meter's report only gains the line on the unit" {
   expect meter.report(1, unit: 1000) == unit_line("1000") + meter.report(1)
 }
 
-test "recommended delays are rounded up, and other figures to the nearest" {
+test "waits are rounded up, and late examples to the nearest" {
   report = meter_of(read_feed("a:2000 a:600 b:3000")).report(1, unit: 1000)
   expect figures_after(report, "delay: ") == ["2", "2", "2"]
-  expect figures_after(report, " within ") == ["0", "1", "1", "1"]
+  expect figures_after(report, " within ") == ["0", "2", "2", "2"]
   expect figures_after(report, " is ") == ["1"]
-  expect report.contains("from a: 2 items, lost 0, needed 1, alone 1, ahead of 0")
+  expect report.contains("from a: 2 items, lost 0, needed 2, alone 2, ahead of 0")
 }
 
 test "a wait of less than half a unit isn't shown as none" {
@@ -161,9 +161,9 @@ fn convert_after(report: Str, marker: Str, convert: fn(u64) -> i128) -> Text {
 }
 
 fn convert_by_hand(report: Str, unit: u64) -> Text {
-  var text = convert_after(report, "delay: ", span => model.enough_units(span, unit))
-  for marker in [" within ", " is ", " needed ", " alone "] {
-    text = convert_after(text, marker, span => model.nearest_units(span, unit))
+  var text = convert_after(report, " is ", span => model.nearest_units(span, unit))
+  for marker in [" within ", "delay: ", " needed ", " alone "] {
+    text = convert_after(text, marker, span => model.enough_units(span, unit))
   }
 
   unit_line("{unit}") + text
