@@ -151,3 +151,37 @@ test "a unit can be a float" {
   figure = Nat.from_u64(2).pow(1074).decimal()
   expect shows(report_on(first, second, F64.from_bits(1)), lateness: figure, delay: figure)
 }
+
+// Its spans are in seconds.
+data Millisecond { number: u32 }
+Millisecond is Ordered
+
+Millisecond is Timestamp {
+  fn ticks(self) -> Int { @number }
+  fn span_of(ticks: u64) -> F64 { F64(ticks) / 1000.0 }
+  fn ticks_in(span: F64) -> u64 { milliseconds_in(span) }
+}
+
+fn milliseconds_in(seconds: F64) -> u64 {
+  u64((seconds * 1000.0).round().to_int_clamped(0, u32.max_value()))
+}
+
+fn report_on_ms(lateness: u32, unit: F64) -> Text {
+  report_on(Millisecond { number: lateness }, Millisecond { number: 0 }, unit)
+}
+
+test "a float that's a hair off its decimal doesn't add a unit, or take a half down" {
+  expect shows(report_on_ms(17, 0.001), lateness: "17", delay: "17")
+  expect report_on_ms(17, 0.001).contains("100% within 17\n")
+  expect shows(report_on_ms(250, 0.1), lateness: "3", delay: "3")
+  expect shows(report_on_ms(201, 0.1), lateness: "2", delay: "3")
+  expect shows(report_on_ms(1_000_000_001, 1000.0), lateness: "1000", delay: "1001")
+}
+
+test "nor does it for whole spans" {
+  (first, second) = (Beat { number: 3 }, Beat { number: 0 })
+  expect shows(report_on(first, second, 0.6), lateness: "5", delay: "5")
+  expect shows(report_on(first, second, 0.3), lateness: "10", delay: "10")
+  expect shows(report_on(first, second, 0.000001), lateness: "3000000", delay: "3000000")
+  expect shows(report_on(first, second, 0.7), lateness: "4", delay: "5")
+}
