@@ -185,3 +185,64 @@ test "nor does it for whole spans" {
   expect shows(report_on(first, second, 0.000001), lateness: "3000000", delay: "3000000")
   expect shows(report_on(first, second, 0.7), lateness: "4", delay: "5")
 }
+
+// These three count milliseconds too. The last two have spans that don't print as what they hold.
+data Narrow { number: u16 }
+data Wrapped { number: u16 }
+data Whole { number: u16 }
+Narrow is Ordered
+Wrapped is Ordered
+Whole is Ordered
+
+type Seconds = distinct F64
+type Micros = distinct Int
+
+Seconds is Shown {
+  fn text(self) -> Text { "{F64(self).to_fixed(1)}s" }
+}
+
+Micros is Shown {
+  fn text(self) -> Text { (F64(self) / 1e6).to_fixed(1) }
+}
+
+Narrow is Timestamp {
+  fn ticks(self) -> Int { @number }
+  fn span_of(ticks: u64) -> F32 { F32(ticks) / 1000.0 }
+  fn ticks_in(span: F32) -> u64 { milliseconds_in(F64(span)) }
+}
+
+Wrapped is Timestamp {
+  fn ticks(self) -> Int { @number }
+  fn span_of(ticks: u64) -> Seconds { Seconds(F64(ticks) / 1000.0) }
+  fn ticks_in(span: Seconds) -> u64 { milliseconds_in(F64(span)) }
+}
+
+Whole is Timestamp {
+  fn ticks(self) -> Int { @number }
+  fn span_of(ticks: u64) -> Micros { Micros(Int(ticks) * 1000) }
+  fn ticks_in(span: Micros) -> u64 { u64(Int(span) / 1000) }
+}
+
+type UnitDigits = Int where 1 <= it <= 30
+type UnitZeros = Int where 0 <= it <= 4
+
+test "with any kind of span, a decimal unit gives the figures that whole numbers do" (
+  digits: UnitDigits,
+  zeros: UnitZeros,
+  halves: u8,
+) {
+  micros = digits * 10.pow(zeros)
+
+  // Rounding goes wrong at or beside a whole or a half unit. Only a late item is an example.
+  number = u16(max(Int(halves) * micros / 2000 + each(-1, 0, 1), 1))
+  reports = [
+    report_on_ms(number, F64(micros) / 1e6),
+    report_on(Narrow { number }, Narrow { number: 0 }, F32(micros) / 1e6),
+    report_on(Wrapped { number }, Wrapped { number: 0 }, Seconds(F64(micros) / 1e6)),
+    report_on(Whole { number }, Whole { number: 0 }, Micros(micros)),
+  ]
+
+  lateness = model.nearest_units(u64(number) * 1000, u64(micros))
+  delay = model.enough_units(u64(number) * 1000, u64(micros))
+  for report in reports { expect shows(report, "{lateness}", "{delay}") }
+}
