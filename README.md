@@ -110,6 +110,10 @@ To catch 100%, use either:
 
 It works for your own timestamps too, even if the unit isn't a whole number of their ticks.
 
+**A span that's a float counts as the decimal that it prints as,** and those decimals are divided exactly, so 0.017 is 17 units of 0.001. That goes for an F64, an F32, and the float beneath a distinct type. Every other kind of span is exact. The rule has two limits:
+- An error that shows in print counts. `9.0 * 0.001` prints as 0.009000000000000001, which rounds up to 10 units of 0.001. So have `span_of` divide, as in `F64(ticks) / 1000.0`. Likewise, a unit of `1.0 / 3.0` is 0.3333333333333333, so a delay of 1 reads 4.
+- A float is only sure to print as you wrote it for up to 15 significant digits, or 6 for an F32.
+
 ## Your own timestamps
 
 A TimeMeter takes any ordered type that's a `Timestamp`. Only a type of your own can be made one, so convert a u32 or a Duration to an Int, or wrap it. Say how many whole ticks a value has, and how ticks convert to and from the type that you want for delays:
@@ -174,7 +178,7 @@ These hold for a `TimeMeter<Int>`, a `TimeMeter<Moment>` and a `KeyMeter<Int>`, 
 The proofs cover the values that calls return, and not the text of a report. These are only tested:
 - That real buffers catch as many items as the definitions say, by playing streams through them.
 - Reports, labels and the default settings. For a report in a unit, that includes which figures it converts, which way it rounds them, that its waits still catch their shares, and that nothing else changes.
-- Other types of key, and your own timestamps, apart from the three rules that your program proves of them. A script checks that right and wrong timestamps are accepted and refused. Even an accepted one can get too long a delay, if the resolution isn't a whole number of its ticks or the unit is a float (see REVIEWS.md).
+- Other types of key, and your own timestamps, apart from the three rules that your program proves of them. A script checks that right and wrong timestamps are accepted and refused. Even an accepted one can get too long a delay, if the resolution isn't a whole number of its ticks (see REVIEWS.md).
 - That no call panics, on up to three million items.
 - That it stays fast with 300,000 items at each setting's extremes, with a source for each of 300,000 items, and with three million items from 10,000 sources.
 

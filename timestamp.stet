@@ -1,8 +1,10 @@
+import ./floats { MaybeFloat }
+
 // A key with a distance between its values, which is counted in whole ticks. A program that gives
 // a meter its own type has to prove these claims for that type.
 pub trait Timestamp: Key + Ordered + Plain + Shown {
   // The type of a lateness or a delay.
-  type Span: Addable + Ordered + Shown
+  type Span: Addable + Ordered + Shown + MaybeFloat
 
   // A greater timestamp has to have more ticks, or an item could be out of order and not be late.
   ticks(self) -> Int uses nothing

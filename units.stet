@@ -1,18 +1,23 @@
 // Counts how many of a caller's units make up a lateness or a delay.
 import big { Nat }
 import ./timestamp { Timestamp }
+import ./floats
 
 // With `nearest`, a half goes up.
 pub type Rounding = nearest | up
 
-// No span can be doubled more often than this. The smallest F64 takes 2,098 doublings to overflow.
-const most_doublings = 2100
+// The widest span that's divided by doubling is an i128.
+const most_doublings = 128
 
 // A span can be an i128 or a float, so no fixed size holds every count.
 pub fn count<T: Timestamp>(span: T.Span, unit: T.Span, rounding: Rounding) -> Nat {
   require span >= 0 and unit > 0
   claim if spans_are_ticks<T>() {
     is_rounded(result.value(), T.ticks_in(span), T.ticks_in(unit), rounding)
+  }
+
+  if floats.as_whole_numbers(span, unit) is some((whole_span, whole_unit)) {
+    return rounded_quotient(whole_span, whole_unit, rounding)
   }
 
   (whole, rest) = divide<T>(span, unit) catch _ { panic("a unit that's doubled outgrows any span") }
@@ -22,6 +27,16 @@ pub fn count<T: Timestamp>(span: T.Span, unit: T.Span, rounding: Rounding) -> Na
   }
 
   if goes_up { plus_one(whole) } else { whole }
+}
+
+fn rounded_quotient(span: Nat, unit: Nat, rounding: Rounding) -> Nat {
+  mode: Round = match rounding {
+    :nearest => :half_up
+    :up => :up
+  }
+
+  quotient = span.to_integer().div_rounded(unit.to_integer(), mode) else panic("a unit is above 0")
+  quotient.magnitude
 }
 
 // Returns the whole units in a span, and what's left over. Dividing ticks won't do, since a unit

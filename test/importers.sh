@@ -33,6 +33,8 @@ check_timestamp() {
   cat >src/main.stet <<END
 import local/disorder { TimeMeter, Timestamp }
 
+type Seconds = distinct F64
+
 data Stamp $3
 Stamp is Ordered
 
@@ -64,6 +66,8 @@ check_timestamp accepted "days" '{ day: u16 = 0 }' 'Int(@day)' \
   Duration '24h * Int(ticks)' 'u64(span / 24h)'
 check_timestamp accepted "spans that just fit" '{ count: i8 = 0 }' 'Int(@count)' \
   u8 'u8.wrap(ticks)' 'u64(span)'
+check_timestamp accepted "spans of a private float type" "$count" 'Int(@count)' \
+  Seconds 'Seconds(F64(ticks))' 'u64(F64(span).to_int_clamped(0, 4294967295))'
 
 check_timestamp refused "ticks out of order" "$timecode" "$frames" u64 ticks span
 check_timestamp refused "spans that round down" "$count" 'Int(@count)' u64 'ticks / 2' 'span * 2'

@@ -1,5 +1,4 @@
 // Measures timestamps of a caller's own type.
-import big { Nat }
 import disorder { Share, TimeMeter, Timestamp }
 import sim
 import tasks
@@ -132,6 +131,20 @@ test "neither a figure nor a unit's ticks need fit in 64 bits" {
   expect shows(report_on(first, second, i128.max_value()), lateness: "0", delay: "1")
 }
 
+data Era { is_later: Bool }
+Era is Ordered
+
+Era is Timestamp {
+  fn ticks(self) -> Int { Int(@is_later) }
+  fn span_of(ticks: u64) -> i128 { i128.max_value() * ticks }
+  fn ticks_in(span: i128) -> u64 { u64(span / i128.max_value()) }
+}
+
+test "the widest span can be counted in the least unit" {
+  report = report_on(Era { is_later: true }, Era { is_later: false }, 1)
+  expect shows(report, lateness: "{i128.max_value()}", delay: "{i128.max_value()}")
+}
+
 data Beat { number: u8 }
 Beat is Ordered
 
@@ -147,8 +160,8 @@ test "a unit can be a float" {
   expect shows(report_on(first, second, 0.001), lateness: "1000", delay: "1000")
   expect shows(report_on(first, second, F64.infinity()), lateness: "0", delay: "1")
 
-  // This unit takes the most doublings.
-  figure = Nat.from_u64(2).pow(1074).decimal()
+  // The least float prints as 5e-324.
+  figure = "2" + "0".repeat(323)
   expect shows(report_on(first, second, F64.from_bits(1)), lateness: figure, delay: figure)
 }
 
