@@ -1,5 +1,7 @@
 // Gives meters resolutions that may not be a whole number of their timestamps' ticks.
 import disorder { Share, TimeMeter, Timestamp }
+import ./feeds { SmallSource, meter_of, share_of }
+import ./model { Arrival, Percent }
 
 data Frame { number: u16 }
 Frame is Ordered
@@ -37,4 +39,64 @@ test "a resolution of whole ticks rounds up, and any other leaves delays exact" 
 
   all = meter_of_frames([100, 97, 0, 101], 700ms).suggest(1)
   expect all.delay == 4s and all.caught == 4
+}
+
+// These two are frames of 40ms as well. The first counts a part of a tick as a whole one, and the
+// second has spans that can be a hair off, as with 1.4000000000000001 for 35 frames.
+data BegunFrame { number: u8 }
+data FloatFrame { number: u8 }
+BegunFrame is Ordered
+FloatFrame is Ordered
+
+BegunFrame is Timestamp {
+  fn ticks(self) -> Int { @number }
+  fn span_of(ticks: u64) -> u64 { 40 * ticks }
+  fn ticks_in(span: u64) -> u64 { span.ceil_div(40) }
+}
+
+FloatFrame is Timestamp {
+  fn ticks(self) -> Int { @number }
+  fn span_of(ticks: u64) -> F64 { F64(ticks) * 0.04 }
+  fn ticks_in(span: F64) -> u64 { u64((span / 0.04).round().to_int_clamped(0, 255)) }
+}
+
+fn waits_in_ms<T: Timestamp>(
+  items: [(SmallSource, u8)],
+  share: Share,
+  resolution: T.Span,
+  frame: fn(u8) -> T,
+) -> List<u64> {
+  var meter = TimeMeter<T>.new(resolution: resolution)
+  for (source, number) in items { meter.add(frame(number), source: source.text) }
+  waits(meter, share).map(wait => 40 * T.ticks_in(wait))
+}
+
+// Any resolution is whole for Ints, so a meter of milliseconds gives both bounds.
+fn compare_with_milliseconds(items: [(SmallSource, u8)], share: Share, ms: Int) {
+  feed = items.map(((source, number)) => Arrival { source: source.text, time: 40 * Int(number) })
+  exact = waits(meter_of(feed), share)
+  rounded = waits(meter_of(feed, resolution: u64(ms)), share)
+  kinds = [
+    waits_in_ms<Frame>(items, share, 1ms * ms, number => Frame { number }),
+    waits_in_ms<BegunFrame>(items, share, u64(ms), number => BegunFrame { number }),
+    waits_in_ms<FloatFrame>(items, share, F64(ms) / 1000.0, number => FloatFrame { number }),
+  ]
+
+  for found in kinds {
+    for at, wait in found { expect exact[at] <= wait <= rounded[at] }
+    if ms % 40 == 0 { expect found == rounded }
+  }
+}
+
+test "each wait is from its exact value up to the resolution's next multiple" (
+  items: List<(SmallSource, u8)>,
+  percent: Percent,
+  quarter_frames: u8,
+) {
+  compare_with_milliseconds(items, share_of(percent), 10 * Int(quarter_frames))
+}
+
+test "whole ticks are whole even if their float is a hair off, or no timestamps are that far apart" {
+  items: List<(SmallSource, u8)> = [(:lower, 100), (:lower, 97), (:lower, 0), (:lower, 101)]
+  compare_with_milliseconds(items, 0.75, each(1400, 40 * 256, 3_600_000))
 }
