@@ -1,7 +1,7 @@
 # Notes
 
 ## Open questions
-None.
+- What's a whole number of ticks, if my spans are themselves rounded? At 30 frames a second, 66666us is the span of two frames, so it counts as whole and works as it always has. But four frames are then 133333us, which is 1us past twice the resolution, and strictly against rule 2. A meter can't tell that a span was rounded.
 
 ## Rules that must always hold
 1. The delay that I'm recommended would really have caught the share of my items that I asked for.

@@ -138,6 +138,10 @@ Your program's `stet prove` or release has to prove three rules, the last two fo
 
 If it reports a claim in timestamp.stet, look for a missing limit, such as `frame < 25` here, or a type of span that's too small.
 
+**A resolution that isn't a whole number of your ticks gives exact delays, and saves no memory,** just as if you'd given none. So for frames of 40ms, choose 480ms or 520ms, and not 500ms.
+- A resolution is whole if `span_of` gives it back from its `ticks_in`. So `span_of` has to accept that many ticks, even if no two timestamps are so far apart. A float is also whole if, as printed, it's a multiple of one tick's span.
+- Delays are then rounded up to a multiple of that many ticks. If `span_of` rounds, their spans can drift from the resolution's multiples: at 30 frames a second, a resolution of 66666us is two frames, and twice that reads 133333us.
+
 ## What it measures
 
 - A **rising run** goes on until a key falls. A **falling run** is two or more keys, each less than the one before. Equal keys are never disorder.
@@ -178,7 +182,7 @@ These hold for a `TimeMeter<Int>`, a `TimeMeter<Moment>` and a `KeyMeter<Int>`, 
 The proofs cover the values that calls return, and not the text of a report. These are only tested:
 - That real buffers catch as many items as the definitions say, by playing streams through them.
 - Reports, labels and the default settings. For a report in a unit, that includes which figures it converts, which way it rounds them, that its waits still catch their shares, and that nothing else changes.
-- Other types of key, and your own timestamps, apart from the three rules that your program proves of them. A script checks that right and wrong timestamps are accepted and refused. Even an accepted one can get too long a delay, if the resolution isn't a whole number of its ticks (see REVIEWS.md).
+- Other types of key, and your own timestamps, apart from the three rules that your program proves of them. A script checks that right and wrong timestamps are accepted and refused. So the rules for floats, and for resolutions that aren't whole ticks, are only tested.
 - That no call panics, on up to three million items.
 - That it stays fast with 300,000 items at each setting's extremes, with a source for each of 300,000 items, and with three million items from 10,000 sources.
 

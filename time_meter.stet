@@ -90,19 +90,25 @@ pub type TimeMeter<T: Timestamp> {
 // to `examples` of the worst items are kept for each.
 //
 // The meter keeps a count for each distinct lateness. To save memory, give a `resolution` above 0.
-// It then keeps one for each multiple of that, and rounds delays up to one.
+// It then keeps one for each multiple of that, and rounds delays up to one. A resolution that isn't
+// a whole number of ticks counts as none.
 pub fn TimeMeter.new(
   window: Size = default_window,
   examples: Size = default_examples,
   resolution: T.Span = 0,
 ) -> TimeMeter<T> {
   require resolution >= 0
-  claim result.ticks_seen().size == 0 and result.step() == max(T.ticks_in(resolution), 1)
+  claim result.ticks_seen().size == 0
+  claim if T.span_of(T.ticks_in(resolution)) == resolution {
+    result.step() == max(T.ticks_in(resolution), 1)
+  }
+
   claim result.is_valid() and result.seen().size == 0 and result.arrivals().size == 0
   claim result.window_size() == window and result.example_limit() == examples
 
-  // Steps of one tick are exact.
-  ticks_per_step = max(T.ticks_in(resolution), 1)
+  // Steps of one tick are exact. Any longer step that isn't the resolution would drift from its
+  // multiples, and so round some delay up past one.
+  ticks_per_step = max(timestamp.whole_ticks_in<T>(resolution) else 1, 1)
   TimeMeter {
     keys: KeyMeter.new(window, examples),
     sources: Sources.new(ticks_per_step),

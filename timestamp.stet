@@ -10,7 +10,8 @@ pub trait Timestamp: Key + Ordered + Plain + Shown {
   ticks(self) -> Int uses nothing
     claim every other: Self { (self > other) == (result > other.ticks()) }
 
-  // The ticks are never more than the distance between two timestamps, so a Span needn't hold more.
+  // The ticks are never more than the distance between two timestamps, or those in the meter's
+  // resolution, so a Span needn't hold more.
   span_of(ticks: u64) -> Self.Span uses nothing
     claim if is_within_reach<Self>(ticks) { Self.ticks_in(result) == ticks }
     // A caller compares spans, so they start at 0 and grow with the ticks.
@@ -26,6 +27,17 @@ pub trait Timestamp: Key + Ordered + Plain + Shown {
 // Some two timestamps are at least this many ticks apart.
 pub spec fn is_within_reach<T: Timestamp>(ticks: Int) -> Bool {
   ticks == 0 or any later: T, earlier: T { ticks <= later.ticks() - earlier.ticks() }
+}
+
+// Returns the ticks in a span, or none if it isn't a whole number of them.
+pub fn whole_ticks_in<T: Timestamp>(span: T.Span) -> u64? {
+  ticks = T.ticks_in(span)
+  if T.span_of(ticks) == span { return ticks }
+
+  // A float from `span_of` can be a hair off, as 3 times 0.1 is from 0.3.
+  (whole_span, whole_tick) = try floats.as_whole_numbers(span, T.span_of(1))
+  division = try whole_span.div_rem(whole_tick)
+  if division.remainder.is_zero() { division.quotient.to_u64() } else { none }
 }
 
 // An Int can be in any unit, or be a sequence number. Its spans are in the same unit.

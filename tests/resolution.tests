@@ -100,3 +100,26 @@ test "whole ticks are whole even if their float is a hair off, or no timestamps 
   items: List<(SmallSource, u8)> = [(:lower, 100), (:lower, 97), (:lower, 0), (:lower, 101)]
   compare_with_milliseconds(items, 0.75, each(1400, 40 * 256, 3_600_000))
 }
+
+// There are 30 of these in a second, so most of its spans are rounded.
+data Thirtieth { number: u8 }
+Thirtieth is Ordered
+
+Thirtieth is Timestamp {
+  fn ticks(self) -> Int { @number }
+  fn span_of(ticks: u64) -> Duration { 1s * Int(ticks) / 30 }
+  fn ticks_in(span: Duration) -> u64 { u64((span * 30 + 500ms) / 1s) }
+}
+
+test "a resolution can be whole ticks even if one tick's span is rounded" {
+  (resolution, delay) = each((500ms, 500ms), (250ms, 100ms))
+  var meter = TimeMeter<Thirtieth>.new(resolution: resolution)
+  for number in [100, 97, 0, 101] { meter.add(Thirtieth { number: u8(number) }) }
+  expect meter.suggest(0.75).delay == delay
+}
+
+test "the longest Duration is a resolution like any other" {
+  var meter = TimeMeter<Moment>.new(resolution: Duration.from_seconds(Int.max_value()))
+  for seconds in [100, 97, 0, 101] { meter.add(Moment.from_seconds(seconds)) }
+  expect meter.suggest(0.75).delay == 100s
+}
