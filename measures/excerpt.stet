@@ -18,18 +18,34 @@ pub fn Excerpt.count_up_to(self, limit: u64) -> Int {
   @below + @entries.sum(entry => if entry.key <= limit { entry.value } else { 0 })
 }
 
-// Returns the limit at which the count reaches `needed`.
+pub spec fn Excerpt.reaches_at(self, needed: Int, limit: Int) -> Bool {
+  @up_to(limit - 1) < needed <= @up_to(limit)
+}
+
+// Returns the limit at which the count reaches `needed`. Each pass drops the entries that it rules
+// out, so the passes get shorter.
 pub fn Excerpt.smallest_limit(self, needed: Int) -> u64 {
   proved require @below < needed <= @up_to(u64.max_value())
-  claim @up_to(result - 1) < needed <= @up_to(result)
+  claim @reaches_at(needed, result)
 
+  var rest = copy self
   var (low, high) = extent(@entries)
   while low < high {
     // `high` is always enough, and nothing below `low` is.
     invariant low <= high and @up_to(low - 1) < needed <= @up_to(high)
+    invariant every limit in low..=high { rest.up_to(limit) == @up_to(limit) }
 
     middle = low + (high - low) / 2
-    if @count_up_to(middle) >= needed { high = middle } else { low = middle + 1 }
+    count = rest.count_up_to(middle)
+    proof cutting(rest.entries, middle)
+    if count >= needed {
+      high = middle
+      rest.entries.retain(entry => entry.key <= middle)
+    } else {
+      low = middle + 1
+      rest.entries.retain(entry => entry.key > middle)
+      rest.below = count
+    }
   }
 
   low
@@ -48,4 +64,20 @@ pub fn extent(entries: [Entry]) -> (u64, u64) {
   }
 
   (least, greatest)
+}
+
+proof fn cutting(entries: [Entry], middle: u64) {
+  claim every limit: i128 {
+    total_up_to(entries.filter(entry => entry.key <= middle), limit)
+      == total_up_to(entries, min(limit, middle))
+  }
+
+  claim every limit: i128 {
+    if limit >= middle {
+      total_up_to(entries.filter(entry => entry.key > middle), limit)
+        == total_up_to(entries, limit) - total_up_to(entries, middle)
+    }
+  }
+
+  if entries.size > 0 { cutting(entries[..entries.size - 1], middle) }
 }
