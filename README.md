@@ -156,10 +156,11 @@ The settings describe the items that were seen, and later ones may be worse. If 
 ## What it costs
 
 A meter keeps its window, up to twice as many examples as you asked for, and a count for each distinct displacement and lateness.
-- With fine timestamps on an endless feed, those counts keep growing and slow `suggest`, which reads them all, so pass a resolution such as `resolution: 1ms`. The meter then keeps at most one count for each millisecond of lateness, and rounds the delay up.
-- A resolution doesn't bound the memory after a timestamp that's far in the future. Every later item trails that one, each by its own amount, and the delay is as long. Ten million such items took 360 MB, so leave out timestamps that can't be right.
+- `suggest` and `capacity_for` use an index, so their time only grows as the square root of the number of counts. Calling `suggest` after each of 100,000 items, which were nearly all late by different amounts, took 0.6 s in all. For a million, it took 14 s. The index adds up to a quarter to the counts' memory.
+- With fine timestamps on an endless feed, the counts keep growing, so pass a resolution such as `resolution: 1ms`. The meter then keeps at most one count for each millisecond of lateness, and rounds the delay up. For your own timestamps, it has to be a whole number of ticks.
+- A resolution doesn't bound the memory after a timestamp that's far in the future. Every later item trails that one, each by its own amount, and the delay is as long. Ten million such items took 420 MB, so leave out timestamps that can't be right.
 - Once there's a second source, the meter also keeps about 500 bytes and the name for each source, and a count for each distinct lateness and own lateness of each. Three million items from 10,000 sources, with 200ms of jitter in microseconds, took 2 s and 190 MB with their report, or 21 MB with a resolution of 10ms. 300,000 items that each had their own source took 0.4 s and 160 MB. A source is never forgotten, so put an item's id in its label.
-- With one source or none, adding items and reporting cost nothing extra. `by_source` then works on copies of the counts.
+- With one source or none, adding items and reporting cost nothing extra. `by_source` then works on copies of the counts, so it's too slow to call after every item.
 - A unit only costs anything in the report that has it. With 300,000 examples of each kind and 100,000 rows, it took that from 0.6 s to 1.1 s.
 - A very large window slows `add` on a very scrambled stream. Ten million shuffled Ints took 2 s with the default window, and 30 s with one that held them all.
 

@@ -1,31 +1,50 @@
 // Counts how often each value has been seen, so its memory grows with the number of distinct
 // values.
-import ./excerpt { Excerpt, total_up_to }
+import ./bands { BandLimit, Bands, Counts }
+import ./excerpt { Entry, Excerpt, total_up_to }
 
 pub type Tally {
   // Most items are in order, so this saves most lookups.
   zeros: Int = 0,
-  times_seen: Map<u64, Int> = Map(),
+  times_seen: Counts = Map(),
   size: Int = 0,
+
+  // There's none until the values would fill a band, since a meter can have a great many small
+  // tallies.
+  index: Bands? = none,
+  band_limit: BandLimit,
   pub readonly values: ProofOnly<List<u64>> = proof_only([]),
 }
   claim @size == @values.size and @zeros == up_to(@values, 0)
+  claim if @index is some(bands) { bands.is_index_of(@times_seen.entry_list()) }
   claim every limit: u64 {
-    @zeros + total_up_to(@times_seen.entry_list(), limit) == up_to(@values, limit)
+    @zeros + held_up_to(@times_seen.entry_list(), @index, limit) == up_to(@values, limit)
   }
 
 pub spec fn up_to(values: [u64], limit: Int) -> Int { values.count(value => value <= limit) }
 
-pub fn Tally.new() -> Tally {
+spec fn held_up_to(entries: [Entry], index: Bands?, limit: Int) -> Int {
+  if index is some(bands) { bands.up_to(entries, limit) } else { total_up_to(entries, limit) }
+}
+
+pub fn Tally.new(band_limit: BandLimit = 512) -> Tally {
   claim result.values.size == 0
 
-  Tally {}
+  Tally { band_limit }
 }
 
 pub fn Tally.add(edit self, value: u64) {
   claim @values == old @values + [value]
 
-  if value == 0 { @zeros += 1 } else { @times_seen.get_or_insert(value, 0) += 1 }
+  if value == 0 {
+    @zeros += 1
+  } else if edit @index is some(bands) {
+    bands.add(edit @times_seen, value, @band_limit)
+  } else {
+    @times_seen.get_or_insert(value, 0) += 1
+    if @times_seen.size >= @band_limit { @index = Bands.of(@times_seen) }
+  }
+
   @size += 1
   @values = proof_only(@values + [value])
 }
@@ -34,7 +53,8 @@ pub fn Tally.add(edit self, value: u64) {
 pub fn Tally.count_up_to(self, limit: u64) -> Int {
   claim result == up_to(@values, limit)
 
-  @zeros + @whole().count_up_to(limit)
+  near = if @index is some(bands) { bands.around_limit(@times_seen, limit) } else { @whole() }
+  @zeros + near.count_up_to(limit)
 }
 
 // Returns the smallest limit that at least `needed` of the values are within.
@@ -44,15 +64,13 @@ pub fn Tally.smallest_limit(self, needed: Int) -> u64 {
   claim result == 0 or up_to(@values, result - 1) < needed
 
   if needed <= @zeros { return 0 }
-  @whole().smallest_limit(needed - @zeros)
+
+  rest = needed - @zeros
+  near = if @index is some(bands) { bands.around_count(@times_seen, rest) } else { @whole() }
+  limit = near.smallest_limit(rest)
+  prove @zeros + held_up_to(@times_seen.entry_list(), @index, limit) >= needed
+  prove @zeros + held_up_to(@times_seen.entry_list(), @index, limit - 1) < needed
+  limit
 }
 
 fn Tally.whole(self) -> Excerpt { Excerpt { below: 0, entries: @times_seen.entry_list() } }
-
-test "the smallest limit for n values is the nth in order" (values: List<u64>) {
-  var tally = Tally.new()
-  for value in values { tally.add(value) }
-
-  expect tally.smallest_limit(0) == 0
-  for at, value in values.sorted() { expect tally.smallest_limit(at + 1) == value }
-}

@@ -1,0 +1,291 @@
+// An index to a large tally's counts. It divides the u64s into ranges, called bands, and keeps a
+// total for each. So a question only has to read the totals, and the counts of one band.
+//
+// A band's values aren't kept in order, since adding them would be two or three times as slow.
+
+part bands_proofs
+
+import hint
+import ./excerpt { Entry, Excerpt, extent, total_up_to }
+import ./tally { up_to }
+
+// How often each value has been seen. Nothing is removed, so an entry keeps its position.
+pub type Counts = Map<u64, Int>
+
+// No band is split until it has at least this many distinct values.
+pub type BandLimit = Size where it >= 2
+
+// Nor is one split until it has this many for each band that there is. So both the bands' number
+// and their size grow as the square root of the values. A greater ratio favors adding over asking.
+const size_ratio = 8
+
+const largest_batch = 128
+
+pub type Bands {
+  in_order: List<Band>,
+
+  // These values aren't in the counts or the bands yet. Adding a batch at a time lets the processor
+  // overlap its waits for memory, which pays for most of the index.
+  pub readonly waiting: List<u64> = [],
+}
+
+// The positions are those of the band's entries in the counts. Copies of the entries would take
+// four times the memory.
+type Band { least: u64, greatest: u64, total: Int, positions: List<u32> }
+
+pub fn Bands.of(counts: Counts) -> Bands {
+  claim result.is_index_of(counts.entry_list()) and result.waiting.size == 0
+
+  // Here and in `count_batch`, this keeps rare work from slowing every `add`.
+  hint.no_inline()
+  positions = List.filled_by(counts.size, at => u32(at))
+  proof widest_has_all(counts.entry_list())
+  widest = Band { least: 0, greatest: u64.max_value(), total: counts.values().sum(), positions }
+  Bands { in_order: [widest] }
+}
+
+pub fn Bands.add(edit self, edit counts: Counts, value: u64, band_limit: BandLimit) {
+  proved require @is_index_of(counts.entry_list())
+  claim @is_index_of(counts.entry_list())
+  claim every limit: u64 {
+    @up_to(counts.entry_list(), limit)
+      == (old self).up_to((old counts).entry_list(), limit) + Int(value <= limit)
+  }
+
+  @waiting.push(value)
+  if @waiting.size >= min(band_limit, largest_batch) { @count_batch(edit counts, band_limit) }
+}
+
+fn Bands.count_batch(edit self, edit counts: Counts, band_limit: BandLimit) {
+  proved require @is_index_of(counts.entry_list())
+  claim @is_index_of(counts.entry_list())
+  claim every limit: u64 {
+    @up_to(counts.entry_list(), limit) == (old self).up_to((old counts).entry_list(), limit)
+  }
+
+  hint.no_inline()
+  spec before = counts.entry_list()
+
+  // A value's home is the place of its band in the list.
+  homes = @waiting.map(value => @find(value))
+  new_homes = count_all(edit counts, @waiting).map(at => homes[at])
+  prove every at, home in new_homes { is_home(@in_order, home, counts.key_at(before.size + at)) }
+  prove values_of(counts.entry_list())[..before.size] == values_of(before)
+  add_to_totals(edit @in_order, homes, proof_only(@waiting))
+  fullest = add_positions(edit @in_order, counts, new_homes)
+  @waiting.clear()
+
+  // A batch is small beside a band, so one split for each keeps up.
+  is_full = @in_order[fullest].positions.size >= max(band_limit, size_ratio * @in_order.size)
+  prove @is_index_of(counts.entry_list())
+  if is_full { @split(fullest, counts) }
+}
+
+// Returns the places in the batch of the values that were new.
+fn count_all(edit counts: Counts, batch: [u64]) -> List<Int> {
+  spec before = (old counts).entry_list()
+
+  claim has_gained(counts.entry_list(), before, batch, result)
+  claim every limit: i128 {
+    total_up_to(counts.entry_list(), limit) == total_up_to(before, limit) + up_to(batch, limit)
+  }
+
+  var places = List<Int>()
+  places.reserve(batch.size)
+  for at, value in batch {
+    invariant has_gained(counts.entry_list(), before, batch, places)
+    invariant every limit: i128 {
+      total_up_to(counts.entry_list(), limit)
+        == total_up_to(before, limit) + up_to(batch[..at], limit)
+    }
+
+    known = counts.size
+    counts.get_or_insert(value, 0) += 1
+    if counts.size > known { places.push(at) }
+  }
+
+  places
+}
+
+fn add_to_totals(edit bands: List<Band>, homes: [Int], batch: ProofOnly<List<u64>>) {
+  proved require cover_all(bands) and homes.size == batch.size
+  proved require every at, home in homes { is_home(bands, home, batch[at]) }
+  claim have_totals_for(bands, old bands, batch)
+
+  for at, home in homes {
+    invariant have_totals_for(bands, old bands, batch[..at])
+
+    bands[home].total += 1
+  }
+}
+
+// Puts the last entries of the counts in their homes, and returns the fullest of those or band 0.
+fn add_positions(edit bands: List<Band>, counts: Counts, homes: [Int]) -> Int {
+  spec values = values_of(counts.entry_list())
+
+  proved require cover_all(bands) and homes.size <= counts.size
+  proved require have_positions_for(bands, bands, values[..counts.size - homes.size])
+  proved require every at, home in homes {
+    is_home(bands, home, values[counts.size - homes.size + at])
+  }
+
+  claim have_positions_for(bands, old bands, values)
+
+  first = counts.size - homes.size
+  var fullest = 0
+  for at, home in homes {
+    invariant have_positions_for(bands, old bands, values[..first + at])
+
+    prove values[..first + at + 1] == values[..first + at] + [values[first + at]]
+    bands[home].positions.push(u32(first + at))
+    if bands[home].positions.size > bands[fullest].positions.size { fullest = home }
+  }
+
+  fullest
+}
+
+fn Bands.find(self, value: u64) -> Int {
+  proved require cover_all(@in_order)
+  claim 0 <= result < @in_order.size
+  claim @in_order[result].least <= value <= @in_order[result].greatest
+
+  @in_order.partition_point(band => band.greatest < value)
+}
+
+fn Bands.split(edit self, at: Int, counts: Counts) {
+  proved require @is_index_of(counts.entry_list()) and @waiting.size == 0
+  claim @is_index_of(counts.entry_list()) and @waiting.size == 0
+
+  band = @in_order[at]
+  own = Excerpt { below: 0, entries: band.entries(counts) }
+  (low, high) = extent(own.entries)
+  middle = low + (high - low) / 2
+  lower = band.part(counts, band.least, middle, own.count_up_to(middle))
+  upper = band.part(counts, middle + 1, band.greatest, band.total - lower.total)
+  @in_order[at] = lower
+  @in_order.insert(at + 1, upper)
+}
+
+fn Band.part(self, counts: Counts, least: u64, greatest: u64, total: Int) -> Band {
+  proved require is_band(self, counts.entry_list())
+  require @least <= least <= greatest <= @greatest
+  claim result.positions == positions_in(values_of(counts.entry_list()), least, greatest)
+  claim result.least == least and result.greatest == greatest and result.total == total
+
+  positions = @positions.filter(at => least <= counts.key_at(at) <= greatest)
+  proof narrowing(values_of(counts.entry_list()), @positions, @least, @greatest, least, greatest)
+  Band { least, greatest, total, positions }
+}
+
+fn Band.entries(self, counts: Counts) -> List<Entry> {
+  spec all = counts.entry_list()
+
+  proved require @positions == positions_in(values_of(all), @least, @greatest)
+    and @least <= @greatest
+  claim every limit: i128 {
+    total_up_to(result, limit) == total_between(all, @least, min(limit, @greatest))
+  }
+
+  entries = @positions.map(at => Entry { key: counts.key_at(at), value: counts.value_at(at) })
+  prove every limit: i128 {
+    total_up_to(entries, limit) == total_between(all, @least, min(limit, @greatest))
+  } by {
+    gathering(all, entries, @least, @greatest, limit)
+  }
+
+  entries
+}
+
+// Returns an excerpt that rightly counts the values up to this limit.
+pub fn Bands.around_limit(self, counts: Counts, limit: u64) -> Excerpt {
+  proved require @is_index_of(counts.entry_list())
+  claim result.up_to(limit) == @up_to(counts.entry_list(), limit)
+
+  at = @find(limit)
+  proof totals_add_up(self, counts.entry_list(), at)
+  @excerpt(counts, at, counted: @in_order[..at].sum(band => band.total))
+}
+
+// Returns an excerpt whose count reaches `needed` at the same limit as the true one.
+pub fn Bands.around_count(self, counts: Counts, needed: Int) -> Excerpt {
+  spec all = counts.entry_list()
+
+  proved require @is_index_of(all) and 0 < needed <= @up_to(all, u64.max_value())
+  claim result.below < needed <= result.up_to(u64.max_value())
+  claim every limit: u64 {
+    if result.reaches_at(needed, limit) { @up_to(all, limit - 1) < needed <= @up_to(all, limit) }
+  }
+
+  var at = 0, counted = 0
+  while @falls_short(counted + @in_order[at].total, @in_order[at].greatest, needed) {
+    invariant 0 <= at < @in_order.size and @up_to(all, @in_order[at].least - 1) < needed
+    invariant counted == total_up_to(all, @in_order[at].least - 1)
+
+    counted += @in_order[at].total
+    at += 1
+  }
+
+  @excerpt(counts, at, counted)
+}
+
+// The first test spares most bands a look at the waiting values.
+fn Bands.falls_short(self, counted: Int, limit: u64, needed: Int) -> Bool {
+  claim result == (counted + up_to(@waiting, limit) < needed)
+
+  counted + @waiting.size < needed or counted + @waiting.count(value => value <= limit) < needed
+}
+
+// `counted` is the total of the earlier bands.
+fn Bands.excerpt(self, counts: Counts, at: Int, counted: Int) -> Excerpt {
+  spec all = counts.entry_list()
+
+  proved require @is_index_of(all) and 0 <= at < @in_order.size
+  proved require counted == total_up_to(all, @in_order[at].least - 1)
+  claim result.below == @up_to(all, @in_order[at].least - 1)
+  claim every limit: i128 {
+    result.up_to(limit)
+      == @up_to(all, max(@in_order[at].least - 1, min(limit, @in_order[at].greatest)))
+  }
+
+  band = @in_order[at]
+  var below = counted, entries = band.entries(counts)
+  for done, value in @waiting {
+    invariant below == counted + up_to(@waiting[..done], band.least - 1)
+    invariant every limit: i128 {
+      within = max(band.least - 1, min(limit, band.greatest))
+      below + total_up_to(entries, limit)
+        == total_up_to(all, within) + up_to(@waiting[..done], within)
+    }
+
+    below += Int(value < band.least)
+    if band.least <= value <= band.greatest { entries.push(Entry { key: value, value: 1 }) }
+  }
+
+  Excerpt { below, entries }
+}
+
+// The number of values that are no more than the limit, whether they're counted or waiting.
+pub spec fn Bands.up_to(self, entries: [Entry], limit: Int) -> Int {
+  total_up_to(entries, limit) + up_to(@waiting, limit)
+}
+
+pub spec fn Bands.is_index_of(self, entries: [Entry]) -> Bool {
+  cover_all(@in_order) and every band in @in_order { is_band(band, entries) }
+}
+
+// Each u64 is in just one band, and the bands are in order.
+spec fn cover_all(bands: [Band]) -> Bool {
+  bands.size > 0
+    and bands[0].least == 0
+    and bands[bands.size - 1].greatest == u64.max_value()
+    and (every band in bands { band.least <= band.greatest })
+    and (every at in 1..bands.size { bands[at].least == bands[at - 1].greatest + 1 })
+    and every later in 0..bands.size {
+      every earlier in 0..later { bands[earlier].greatest < bands[later].least }
+    }
+}
+
+spec fn is_band(band: Band, entries: [Entry]) -> Bool {
+  band.positions == positions_in(values_of(entries), band.least, band.greatest)
+    and band.total == total_between(entries, band.least, band.greatest)
+}

@@ -1,0 +1,111 @@
+// The terms and lemmas that only the proofs about bands need.
+
+part of bands
+
+// Each of these two says how one field of the bands has changed, and that the rest haven't.
+spec fn have_totals_for(bands: [Band], before: [Band], added: [u64]) -> Bool {
+  bands.size == before.size and every at, band in bands {
+    band.least == before[at].least
+      and band.greatest == before[at].greatest
+      and band.positions == before[at].positions
+      and band.total
+        == before[at].total + up_to(added, band.greatest) - up_to(added, band.least - 1)
+  }
+}
+
+spec fn have_positions_for(bands: [Band], before: [Band], values: [u64]) -> Bool {
+  bands.size == before.size and every at, band in bands {
+    band.least == before[at].least
+      and band.greatest == before[at].greatest
+      and band.total == before[at].total
+      and band.positions == positions_in(values, band.least, band.greatest)
+  }
+}
+
+spec fn is_home(bands: [Band], at: Int, value: u64) -> Bool {
+  0 <= at < bands.size and bands[at].least <= value <= bands[at].greatest
+}
+
+// The values are those from before, and then those at these places in the batch.
+spec fn has_gained(entries: [Entry], before: [Entry], batch: [u64], places: [Int]) -> Bool {
+  entries.size == before.size + places.size
+    and (every at, entry in before { entries[at].key == entry.key })
+    and every at, place in places {
+      0 <= place < batch.size and entries[before.size + at].key == batch[place]
+    }
+}
+
+spec fn values_of(entries: [Entry]) -> [u64] { entries.map(entry => entry.key) }
+
+spec fn total_between(entries: [Entry], least: Int, greatest: Int) -> Int {
+  if greatest < least {
+    0
+  } else {
+    total_up_to(entries, greatest) - total_up_to(entries, least - 1)
+  }
+}
+
+spec fn positions_in(values: [u64], least: Int, greatest: Int) -> [Int] {
+  claim every at in result { 0 <= at < values.size }
+
+  value = values.last() else return []
+  before = positions_in(values[..values.size - 1], least, greatest)
+  if least <= value <= greatest { before + [values.size - 1] } else { before }
+}
+
+spec fn is_between(values: [u64], at: Int, least: Int, greatest: Int) -> Bool {
+  values.get(at) is some(value) and least <= value <= greatest
+}
+
+proof fn widest_has_all(entries: [Entry]) {
+  claim positions_in(values_of(entries), 0, u64.max_value()) == range_list(0, entries.size)
+
+  if entries.size > 0 {
+    widest_has_all(entries[..entries.size - 1])
+    prove values_of(entries[..entries.size - 1]) == values_of(entries)[..entries.size - 1]
+  }
+}
+
+proof fn narrowing(values: [u64], wide: [u32], from: Int, to: Int, least: Int, greatest: Int) {
+  require wide == positions_in(values, from, to) and from <= least and greatest <= to
+  claim wide.filter(at => is_between(values, at, least, greatest))
+    == positions_in(values, least, greatest)
+
+  if values.last() is some(value) {
+    rest = if from <= value <= to { wide[..wide.size - 1] } else { wide }
+    narrowing(values[..values.size - 1], rest, from, to, least, greatest)
+    prove rest.filter(at => is_between(values, at, least, greatest))
+        == rest.filter(at => is_between(values[..values.size - 1], at, least, greatest)) by {
+      filter_same(
+        rest,
+        at => is_between(values, at, least, greatest),
+        at => is_between(values[..values.size - 1], at, least, greatest),
+      )
+    }
+
+    prove if from <= value <= to { wide == rest + [wide[wide.size - 1]] }
+  }
+}
+
+proof fn gathering(all: [Entry], gathered: [Entry], least: Int, greatest: Int, limit: Int) {
+  spec positions = positions_in(values_of(all), least, greatest)
+
+  require gathered.size == positions.size
+    and every at, entry in gathered { entry == all[positions[at]] }
+
+  claim total_up_to(gathered, limit) == total_between(all, least, min(limit, greatest))
+
+  if all.last() is some(entry) {
+    prove values_of(all[..all.size - 1]) == values_of(all)[..all.size - 1]
+    rest = if least <= entry.key <= greatest { gathered[..gathered.size - 1] } else { gathered }
+    gathering(all[..all.size - 1], rest, least, greatest, limit)
+  }
+}
+
+proof fn totals_add_up(bands: Bands, entries: [Entry], at: Int) {
+  require 0 <= at < bands.in_order.size and bands.is_index_of(entries)
+  claim bands.in_order[..at].sum(band => band.total)
+    == total_up_to(entries, bands.in_order[at].least - 1)
+
+  if at > 0 { totals_add_up(bands, entries, at - 1) }
+}
