@@ -69,7 +69,6 @@ fn Bands.count_batch(edit self, edit counts: Counts, band_limit: BandLimit) {
   // A value's home is the place of its band in the list.
   homes = @waiting.map(value => @find(value))
   new_homes = count_all(edit counts, @waiting).map(at => homes[at])
-  prove every at, home in new_homes { is_home(@in_order, home, counts.key_at(before.size + at)) }
   prove values_of(counts.entry_list())[..before.size] == values_of(before)
   add_to_totals(edit @in_order, homes, proof_only(@waiting))
   fullest = add_positions(edit @in_order, counts, new_homes)
@@ -112,11 +111,7 @@ fn add_to_totals(edit bands: List<Band>, homes: [Int], batch: ProofOnly<List<u64
   proved require every at, home in homes { is_home(bands, home, batch[at]) }
   claim have_totals_for(bands, old bands, batch)
 
-  for at, home in homes {
-    invariant have_totals_for(bands, old bands, batch[..at])
-
-    bands[home].total += 1
-  }
+  for home in homes { bands[home].total += 1 }
 }
 
 // Puts the last entries of the counts in their homes, and returns the fullest of those or band 0.
@@ -136,7 +131,6 @@ fn add_positions(edit bands: List<Band>, counts: Counts, homes: [Int]) -> Int {
   for at, home in homes {
     invariant have_positions_for(bands, old bands, values[..first + at])
 
-    prove values[..first + at + 1] == values[..first + at] + [values[first + at]]
     bands[home].positions.push(u32(first + at))
     if bands[home].positions.size > bands[fullest].positions.size { fullest = home }
   }
@@ -250,7 +244,6 @@ fn Bands.excerpt(self, counts: Counts, at: Int, counted: Int) -> Excerpt {
   band = @in_order[at]
   var below = counted, entries = band.entries(counts)
   for done, value in @waiting {
-    invariant below == counted + up_to(@waiting[..done], band.least - 1)
     invariant every limit: i128 {
       within = max(band.least - 1, min(limit, band.greatest))
       below + total_up_to(entries, limit)

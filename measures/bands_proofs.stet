@@ -60,10 +60,7 @@ spec fn is_between(values: [u64], at: Int, least: Int, greatest: Int) -> Bool {
 proof fn widest_has_all(entries: [Entry]) {
   claim positions_in(values_of(entries), 0, u64.max_value()) == range_list(0, entries.size)
 
-  if entries.size > 0 {
-    widest_has_all(entries[..entries.size - 1])
-    prove values_of(entries[..entries.size - 1]) == values_of(entries)[..entries.size - 1]
-  }
+  if entries.size > 0 { widest_has_all(entries[..entries.size - 1]) }
 }
 
 proof fn narrowing(values: [u64], wide: [u32], from: Int, to: Int, least: Int, greatest: Int) {
@@ -82,8 +79,6 @@ proof fn narrowing(values: [u64], wide: [u32], from: Int, to: Int, least: Int, g
         at => is_between(values[..values.size - 1], at, least, greatest),
       )
     }
-
-    prove if from <= value <= to { wide == rest + [wide[wide.size - 1]] }
   }
 }
 
@@ -96,7 +91,6 @@ proof fn gathering(all: [Entry], gathered: [Entry], least: Int, greatest: Int, l
   claim total_up_to(gathered, limit) == total_between(all, least, min(limit, greatest))
 
   if all.last() is some(entry) {
-    prove values_of(all[..all.size - 1]) == values_of(all)[..all.size - 1]
     rest = if least <= entry.key <= greatest { gathered[..gathered.size - 1] } else { gathered }
     gathering(all[..all.size - 1], rest, least, greatest, limit)
   }

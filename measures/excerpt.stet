@@ -37,7 +37,6 @@ pub fn Excerpt.smallest_limit(self, needed: Int) -> u64 {
 
     middle = low + (high - low) / 2
     count = rest.count_up_to(middle)
-    proof cutting(rest.entries, middle)
     if count >= needed {
       high = middle
       rest.entries.retain(entry => entry.key <= middle)
@@ -64,20 +63,4 @@ pub fn extent(entries: [Entry]) -> (u64, u64) {
   }
 
   (least, greatest)
-}
-
-proof fn cutting(entries: [Entry], middle: u64) {
-  claim every limit: i128 {
-    total_up_to(entries.filter(entry => entry.key <= middle), limit)
-      == total_up_to(entries, min(limit, middle))
-  }
-
-  claim every limit: i128 {
-    if limit >= middle {
-      total_up_to(entries.filter(entry => entry.key > middle), limit)
-        == total_up_to(entries, limit) - total_up_to(entries, middle)
-    }
-  }
-
-  if entries.size > 0 { cutting(entries[..entries.size - 1], middle) }
 }

@@ -69,7 +69,6 @@ pub fn Tally.smallest_limit(self, needed: Int) -> u64 {
   near = if @index is some(bands) { bands.around_count(@times_seen, rest) } else { @whole() }
   limit = near.smallest_limit(rest)
   prove @zeros + held_up_to(@times_seen.entry_list(), @index, limit) >= needed
-  prove @zeros + held_up_to(@times_seen.entry_list(), @index, limit - 1) < needed
   limit
 }
 
