@@ -183,3 +183,46 @@ test "sources change no other answer" (
   expect named.profile() == plain.profile()
   expect named.most_late() == plain.most_late() and named.most_displaced() == plain.most_displaced()
 }
+
+// The rest of these are what README.md's hints on reading rows rest on.
+test "a resolution can set needed far above alone, for a source that only trails itself" {
+  meter = meter_of(read_feed("a:10000 a:9999 b:20000 b:15000"), resolution: 1000)
+  expect meter.report(1).contains("from a: 2 items, lost 0, needed 1000, alone 1,")
+}
+
+test "needed is only a whole resolution above alone if other sources add to it" (
+  items: List<(SmallSource, SmallKey)>,
+  percent: Percent,
+  extra: SmallSize,
+) {
+  (feed, step) = (small_feed(items), u64(1 + extra))
+  for row in meter_of(feed, resolution: step).by_source(share_of(percent)).rows {
+    (_, _, _, needed, alone, _) =
+      try model.rows(feed, percent, 1).first_where(exact => exact.0 == row.name)
+    expect row.needed < row.alone + step or needed > alone
+  }
+}
+
+// Ten sources take turns, and only the last one's clock is wrong.
+fn with_wrong_clock(reading: fn(Int) -> Int) -> BySource<Int> {
+  feed = List.filled_by(100, at => Arrival {
+    source: "{at % 10}",
+    time: if at % 10 == 9 { reading(at) } else { at },
+  })
+
+  meter_of(feed).by_source(1)
+}
+
+fn names_behind(found: BySource<Int>) -> List<Text> {
+  found.rows.filter(row => row.needed > row.alone).map(row => row.name)
+}
+
+test "a slow or stuck clock puts only its own source behind, and a good one most ahead" {
+  found = each(with_wrong_clock(_ => 0), with_wrong_clock(time => time - 1000))
+  expect names_behind(found) == ["9"] and found.most_ahead?.name == "8"
+}
+
+test "a fast clock puts all the other sources behind" {
+  found = with_wrong_clock(time => time + 1000)
+  expect names_behind(found).size == 9 and found.most_ahead?.name == "9"
+}
