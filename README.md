@@ -72,8 +72,14 @@ By source, to catch 100%:
 Rows go by most lost, then by greatest needed, then by which source was seen first. Each has the source's `name` and `items`, and:
 - `lost`: how many of its items the feed's delay, from `suggest`, doesn't catch.
 - `needed`: the smallest delay on the whole feed that catches the share of its items.
-- `alone`: the delay that it would be recommended if its items were the whole feed. If that's far below `needed`, its items are mostly in order among themselves, and it's just behind the other sources.
-- `ahead_of`: how many items from other sources trail one of its items. A source that's ahead of most of them may have a fast clock.
+- `alone`: the delay that it would be recommended if its items were the whole feed.
+- `ahead_of`: how many items from other sources trail one of its items.
+
+To find the source that's at fault, compare the rows:
+- **Allow for the resolution first.** It can put `needed` almost a whole resolution above `alone`, since rounding up stops at the feed's worst lateness for one, and at the source's own worst for the other. So with a resolution of 1000, a source that trails only itself can read "needed 1000, alone 1". A report's unit can add up to one more unit.
+- **A source is behind the others** if its `needed` is above its `alone` by more than that. If its `alone` is small too, its items are mostly in order among themselves.
+- **If just one source is far behind, suspect that one.** Its clock may be slow or stuck, or its items may be held up. A good source is then "most ahead", since one of them has to be.
+- **If all the others are far behind, the one that's most ahead may have a fast clock.** With only two sources, the rows can't tell that from a slow or stuck clock in the other, so check both.
 
 | Delay | It's the smallest that catches the share of | Choose it when |
 |-|-|-|
@@ -185,6 +191,6 @@ The proofs cover the values that calls return, and not the text of a report. The
 - Reports, labels and the default settings. For a report in a unit, that includes which figures it converts, which way it rounds them, that its waits still catch their shares, and that nothing else changes.
 - Other types of key, and your own timestamps, apart from the three rules that your program proves of them. A script checks that right and wrong timestamps are accepted and refused. So the rules for floats, and for resolutions that aren't whole ticks, are only tested.
 - That no call panics, on up to three million items.
-- That it stays fast with 300,000 items at each setting's extremes, with a source for each of 300,000 items, and with three million items from 10,000 sources.
+- That it stays fast with 300,000 items at each setting's extremes, with a source for each of 300,000 items, with three million items from 10,000 sources, and when it's asked after each of 100,000 items.
 
 A share's range, and that a resolution or a unit isn't negative, are checked at run time.
