@@ -5,7 +5,6 @@
 
 part bands_proofs
 
-import hint
 import ./excerpt { Entry, Excerpt, extent, total_up_to }
 import ./tally { up_to }
 
@@ -36,8 +35,6 @@ type Band { least: u64, greatest: u64, total: Int, positions: List<u32> }
 pub fn Bands.of(counts: Counts) -> Bands {
   claim result.is_index_of(counts.entry_list()) and result.waiting.size == 0
 
-  // Here and in `count_batch`, this keeps rare work from slowing every `add`.
-  hint.no_inline()
   positions = List.filled_by(counts.size, at => u32(at))
   proof widest_has_all(counts.entry_list())
   widest = Band { least: 0, greatest: u64.max_value(), total: counts.values().sum(), positions }
@@ -63,7 +60,6 @@ fn Bands.count_batch(edit self, edit counts: Counts, band_limit: BandLimit) {
     @up_to(counts.entry_list(), limit) == (old self).up_to((old counts).entry_list(), limit)
   }
 
-  hint.no_inline()
   spec before = counts.entry_list()
 
   // A value's home is the place of its band in the list.
