@@ -42,11 +42,14 @@ pub fn Bands.of(counts: Counts) -> Bands {
 }
 
 pub fn Bands.add(edit self, edit counts: Counts, value: u64, band_limit: BandLimit) {
-  proved require @is_index_of(counts.entry_list())
-  claim @is_index_of(counts.entry_list())
-  claim every limit: u64 {
-    @up_to(counts.entry_list(), limit)
-      == (old self).up_to((old counts).entry_list(), limit) + Int(value <= limit)
+  spec is_valid = (old self).is_index_of((old counts).entry_list())
+
+  claim if is_valid { @is_index_of(counts.entry_list()) }
+  claim if is_valid {
+    every limit: u64 {
+      @up_to(counts.entry_list(), limit)
+        == (old self).up_to((old counts).entry_list(), limit) + Int(value <= limit)
+    }
   }
 
   @waiting.push(value)
@@ -54,10 +57,13 @@ pub fn Bands.add(edit self, edit counts: Counts, value: u64, band_limit: BandLim
 }
 
 fn Bands.count_batch(edit self, edit counts: Counts, band_limit: BandLimit) {
-  proved require @is_index_of(counts.entry_list())
-  claim @is_index_of(counts.entry_list())
-  claim every limit: u64 {
-    @up_to(counts.entry_list(), limit) == (old self).up_to((old counts).entry_list(), limit)
+  spec is_valid = (old self).is_index_of((old counts).entry_list())
+
+  claim if is_valid { @is_index_of(counts.entry_list()) }
+  claim if is_valid {
+    every limit: u64 {
+      @up_to(counts.entry_list(), limit) == (old self).up_to((old counts).entry_list(), limit)
+    }
   }
 
   spec before = counts.entry_list()
@@ -65,14 +71,17 @@ fn Bands.count_batch(edit self, edit counts: Counts, band_limit: BandLimit) {
   // A value's home is the place of its band in the list.
   homes = @waiting.map(value => @find(value))
   new_homes = count_all(edit counts, @waiting).map(at => homes[at])
-  prove values_of(counts.entry_list())[..before.size] == values_of(before)
+  prove if is_valid {
+    values_of(counts.entry_list())[..before.size] == values_of(before)
+  }
+
   add_to_totals(edit @in_order, homes, proof_only(@waiting))
   fullest = add_positions(edit @in_order, counts, new_homes)
   @waiting.clear()
 
   // A batch is small beside a band, so one split for each keeps up.
   is_full = @in_order[fullest].positions.size >= max(band_limit, size_ratio * @in_order.size)
-  prove @is_index_of(counts.entry_list())
+  prove if is_valid { @is_index_of(counts.entry_list()) }
   if is_full { @split(fullest, counts) }
 }
 
@@ -103,9 +112,11 @@ fn count_all(edit counts: Counts, batch: [u64]) -> List<Int> {
 }
 
 fn add_to_totals(edit bands: List<Band>, homes: [Int], batch: ProofOnly<List<u64>>) {
-  proved require cover_all(bands) and homes.size == batch.size
-  proved require every at, home in homes { is_home(bands, home, batch[at]) }
-  claim have_totals_for(bands, old bands, batch)
+  spec is_valid = cover_all(old bands)
+    and homes.size == batch.size
+    and every at, home in homes { is_home(old bands, home, batch[at]) }
+
+  claim if is_valid { have_totals_for(bands, old bands, batch) }
 
   for home in homes { bands[home].total += 1 }
 }
@@ -113,19 +124,19 @@ fn add_to_totals(edit bands: List<Band>, homes: [Int], batch: ProofOnly<List<u64
 // Puts the last entries of the counts in their homes, and returns the fullest of those or band 0.
 fn add_positions(edit bands: List<Band>, counts: Counts, homes: [Int]) -> Int {
   spec values = values_of(counts.entry_list())
+  spec is_valid = cover_all(old bands)
+    and homes.size <= counts.size
+    and have_positions_for(old bands, old bands, values[..counts.size - homes.size])
+    and every at, home in homes {
+      is_home(old bands, home, values[counts.size - homes.size + at])
+    }
 
-  proved require cover_all(bands) and homes.size <= counts.size
-  proved require have_positions_for(bands, bands, values[..counts.size - homes.size])
-  proved require every at, home in homes {
-    is_home(bands, home, values[counts.size - homes.size + at])
-  }
-
-  claim have_positions_for(bands, old bands, values)
+  claim if is_valid { have_positions_for(bands, old bands, values) }
 
   first = counts.size - homes.size
   var fullest = 0
   for at, home in homes {
-    invariant have_positions_for(bands, old bands, values[..first + at])
+    invariant if is_valid { have_positions_for(bands, old bands, values[..first + at]) }
 
     bands[home].positions.push(u32(first + at))
     if bands[home].positions.size > bands[fullest].positions.size { fullest = home }
@@ -135,16 +146,15 @@ fn add_positions(edit bands: List<Band>, counts: Counts, homes: [Int]) -> Int {
 }
 
 fn Bands.find(self, value: u64) -> Int {
-  proved require cover_all(@in_order)
-  claim 0 <= result < @in_order.size
-  claim @in_order[result].least <= value <= @in_order[result].greatest
+  claim if cover_all(@in_order) { is_home(@in_order, result, value) }
 
   @in_order.partition_point(band => band.greatest < value)
 }
 
 fn Bands.split(edit self, at: Int, counts: Counts) {
-  proved require @is_index_of(counts.entry_list()) and @waiting.size == 0
-  claim @is_index_of(counts.entry_list()) and @waiting.size == 0
+  spec is_valid = (old self).is_index_of(counts.entry_list()) and (old self).waiting.size == 0
+
+  claim if is_valid { @is_index_of(counts.entry_list()) and @waiting.size == 0 }
 
   band = @in_order[at]
   own = Excerpt { below: 0, entries: band.entries(counts) }
@@ -157,28 +167,39 @@ fn Bands.split(edit self, at: Int, counts: Counts) {
 }
 
 fn Band.part(self, counts: Counts, least: u64, greatest: u64, total: Int) -> Band {
-  proved require is_band(self, counts.entry_list())
+  spec is_valid = is_band(self, counts.entry_list())
+
   require @least <= least <= greatest <= @greatest
-  claim result.positions == positions_in(values_of(counts.entry_list()), least, greatest)
+  claim if is_valid {
+    result.positions == positions_in(values_of(counts.entry_list()), least, greatest)
+  }
+
   claim result.least == least and result.greatest == greatest and result.total == total
 
   positions = @positions.filter(at => least <= counts.key_at(at) <= greatest)
-  proof narrowing(values_of(counts.entry_list()), @positions, @least, @greatest, least, greatest)
+  proof if is_valid {
+    narrowing(values_of(counts.entry_list()), @positions, @least, @greatest, least, greatest)
+  }
+
   Band { least, greatest, total, positions }
 }
 
 fn Band.entries(self, counts: Counts) -> List<Entry> {
   spec all = counts.entry_list()
+  spec is_valid =
+    @positions == positions_in(values_of(all), @least, @greatest) and @least <= @greatest
 
-  proved require @positions == positions_in(values_of(all), @least, @greatest)
-    and @least <= @greatest
-  claim every limit: i128 {
-    total_up_to(result, limit) == total_between(all, @least, min(limit, @greatest))
+  claim if is_valid {
+    every limit: i128 {
+      total_up_to(result, limit) == total_between(all, @least, min(limit, @greatest))
+    }
   }
 
   entries = @positions.map(at => Entry { key: counts.key_at(at), value: counts.value_at(at) })
   prove every limit: i128 {
-    total_up_to(entries, limit) == total_between(all, @least, min(limit, @greatest))
+    if is_valid {
+      total_up_to(entries, limit) == total_between(all, @least, min(limit, @greatest))
+    }
   } by {
     gathering(all, entries, @least, @greatest, limit)
   }
@@ -188,28 +209,34 @@ fn Band.entries(self, counts: Counts) -> List<Entry> {
 
 // Returns an excerpt that rightly counts the values up to this limit.
 pub fn Bands.around_limit(self, counts: Counts, limit: u64) -> Excerpt {
-  proved require @is_index_of(counts.entry_list())
-  claim result.up_to(limit) == @up_to(counts.entry_list(), limit)
+  spec is_valid = @is_index_of(counts.entry_list())
+
+  claim if is_valid { result.up_to(limit) == @up_to(counts.entry_list(), limit) }
 
   at = @find(limit)
-  proof totals_add_up(self, counts.entry_list(), at)
+  proof if is_valid { totals_add_up(self, counts.entry_list(), at) }
   @excerpt(counts, at, counted: @in_order[..at].sum(band => band.total))
 }
 
 // Returns an excerpt whose count reaches `needed` at the same limit as the true one.
 pub fn Bands.around_count(self, counts: Counts, needed: Int) -> Excerpt {
   spec all = counts.entry_list()
+  spec is_valid = @is_index_of(all) and 0 < needed <= @up_to(all, u64.max_value())
 
-  proved require @is_index_of(all) and 0 < needed <= @up_to(all, u64.max_value())
-  claim result.below < needed <= result.up_to(u64.max_value())
-  claim every limit: u64 {
-    if result.reaches_at(needed, limit) { @up_to(all, limit - 1) < needed <= @up_to(all, limit) }
+  claim if is_valid { result.below < needed <= result.up_to(u64.max_value()) }
+  claim if is_valid {
+    every limit: u64 {
+      if result.reaches_at(needed, limit) { @up_to(all, limit - 1) < needed <= @up_to(all, limit) }
+    }
   }
 
   var at = 0, counted = 0
   while @falls_short(counted + @in_order[at].total, @in_order[at].greatest, needed) {
-    invariant 0 <= at < @in_order.size and @up_to(all, @in_order[at].least - 1) < needed
-    invariant counted == total_up_to(all, @in_order[at].least - 1)
+    invariant if is_valid {
+      0 <= at < @in_order.size and @up_to(all, @in_order[at].least - 1) < needed
+    }
+
+    invariant if is_valid { counted == total_up_to(all, @in_order[at].least - 1) }
 
     counted += @in_order[at].total
     at += 1
@@ -228,22 +255,27 @@ fn Bands.falls_short(self, counted: Int, limit: u64, needed: Int) -> Bool {
 // `counted` is the total of the earlier bands.
 fn Bands.excerpt(self, counts: Counts, at: Int, counted: Int) -> Excerpt {
   spec all = counts.entry_list()
+  spec is_valid = @is_index_of(all)
+    and 0 <= at < @in_order.size
+    and counted == total_up_to(all, @in_order[at].least - 1)
 
-  proved require @is_index_of(all) and 0 <= at < @in_order.size
-  proved require counted == total_up_to(all, @in_order[at].least - 1)
-  claim result.below == @up_to(all, @in_order[at].least - 1)
-  claim every limit: i128 {
-    result.up_to(limit)
-      == @up_to(all, max(@in_order[at].least - 1, min(limit, @in_order[at].greatest)))
+  claim if is_valid { result.below == @up_to(all, @in_order[at].least - 1) }
+  claim if is_valid {
+    every limit: i128 {
+      result.up_to(limit)
+        == @up_to(all, max(@in_order[at].least - 1, min(limit, @in_order[at].greatest)))
+    }
   }
 
   band = @in_order[at]
   var below = counted, entries = band.entries(counts)
   for done, value in @waiting {
-    invariant every limit: i128 {
-      within = max(band.least - 1, min(limit, band.greatest))
-      below + total_up_to(entries, limit)
-        == total_up_to(all, within) + up_to(@waiting[..done], within)
+    invariant if is_valid {
+      every limit: i128 {
+        within = max(band.least - 1, min(limit, band.greatest))
+        below + total_up_to(entries, limit)
+          == total_up_to(all, within) + up_to(@waiting[..done], within)
+      }
     }
 
     below += Int(value < band.least)
@@ -258,6 +290,8 @@ pub spec fn Bands.up_to(self, entries: [Entry], limit: Int) -> Int {
   total_up_to(entries, limit) + up_to(@waiting, limit)
 }
 
+// Make this a claim's condition, and not a `proved require`. Even one of those, here or in Excerpt,
+// has each user's program prove much of the package again.
 pub spec fn Bands.is_index_of(self, entries: [Entry]) -> Bool {
   cover_all(@in_order) and every band in @in_order { is_band(band, entries) }
 }

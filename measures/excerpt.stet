@@ -25,15 +25,18 @@ pub spec fn Excerpt.reaches_at(self, needed: Int, limit: Int) -> Bool {
 // Returns the limit at which the count reaches `needed`. Each pass drops the entries that it rules
 // out, so the passes get shorter.
 pub fn Excerpt.smallest_limit(self, needed: Int) -> u64 {
-  proved require @below < needed <= @up_to(u64.max_value())
-  claim @reaches_at(needed, result)
+  spec reaches = @below < needed <= @up_to(u64.max_value())
+
+  claim if reaches { @reaches_at(needed, result) }
 
   var rest = copy self
   var (low, high) = extent(@entries)
   while low < high {
     // `high` is always enough, and nothing below `low` is.
-    invariant low <= high and @up_to(low - 1) < needed <= @up_to(high)
-    invariant every limit in low..=high { rest.up_to(limit) == @up_to(limit) }
+    invariant if reaches { low <= high and @up_to(low - 1) < needed <= @up_to(high) }
+    invariant if reaches {
+      every limit in low..=high { rest.up_to(limit) == @up_to(limit) }
+    }
 
     middle = low + (high - low) / 2
     count = rest.count_up_to(middle)
