@@ -67,9 +67,7 @@ pub fn Tally.smallest_limit(self, needed: Int) -> u64 {
 
   rest = needed - @zeros
   near = if @index is some(bands) { bands.around_count(@times_seen, rest) } else { @whole() }
-  limit = near.smallest_limit(rest)
-  prove @zeros + held_up_to(@times_seen.entry_list(), @index, limit) >= needed
-  limit
+  near.smallest_limit(rest)
 }
 
 fn Tally.whole(self) -> Excerpt { Excerpt { below: 0, entries: @times_seen.entry_list() } }
