@@ -26,6 +26,26 @@ test "timestamps may be any distance apart" {
   expect suggest([Int.max_value(), Int.min_value()], 1, resolution).delay == u64.max_value()
 }
 
+test "a copy of a meter goes on by itself" {
+  var first = TimeMeter<Int>.new()
+  for time in [10, 20, 17] { first.add(time) }
+  var second = copy first
+  second.add(11)
+
+  expect first.suggest(1)
+    == Suggestion<Int> { share: 1, delay: 3, caught: 3, items: 3, capacity: :exactly(1) }
+  expect second.suggest(1)
+    == Suggestion<Int> { share: 1, delay: 9, caught: 4, items: 4, capacity: :exactly(2) }
+}
+
+test "a timestamp far in the future sets the delay, and takes one place in a buffer" {
+  var meter = TimeMeter<Int>.new()
+  for time in [1_000_000_000_000, 1, 2, 3] { meter.add(time) }
+  half = meter.suggest(0.5)
+  expect half.delay == 999_999_999_997 and half.caught == 2 and half.items == 4
+  expect half.capacity == :exactly(1)
+}
+
 test "a sorted stream needs no buffer" (times: List<Int>, share: Share) {
   suggestion = suggest((times + times).sorted(), share)
   expect suggestion.delay == 0 and suggestion.capacity == :exactly(0)

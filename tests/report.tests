@@ -64,6 +64,25 @@ test "a report on keys marks every lower bound" {
     """
 }
 
+test "counts have commas, and positions and waits don't" {
+  var meter = TimeMeter<Int>.new()
+  for time in reverse 0..1200 { meter.add(time) }
+  report = meter.report(1)
+  expect report.contains("out of order: 1,199 of 1,200 items")
+  expect report.contains("inversions: 719,400")
+  expect report.contains("#1199 (0) is 1199 behind #0 (1199)")
+  expect report.contains("delay: 1199, which catches 1,200 of 1,200 items")
+  expect report.contains("capacity: 1,199 items")
+}
+
+test "an example beyond the window goes by its lower bound, and the least share is shown in full" {
+  var meter = KeyMeter<Int>.new(window: 2, examples: 1)
+  for key in [10, 30, 40, 20, 50, 60, 1, 2, 0] { meter.add(key) }
+  report = meter.report(0.000000001)
+  expect report.contains("#6 (1) belongs before at least 3 of the earlier items")
+  expect report.contains("To catch 0.0000001%:") and report.contains("capacity: 0 items")
+}
+
 test "a key or a label can't add a line or control a terminal" {
   var meter = KeyMeter<Text>.new()
   meter.add("b")
@@ -197,6 +216,13 @@ test "the empty name is shown as (none)" {
   ]
 
   expect source_section(":2 a:1", 0).last() == "most ahead: (none), ahead of 1 item"
+}
+
+test "a source that's named (none) keeps a row of its own" {
+  expect source_section(":10 (none):7 :9", 5).filter(line => line.starts_with("from ")) == [
+    "from (none): 1 item, lost 0, needed 3, alone 0, ahead of 0",
+    "from (none): 2 items, lost 0, needed 1, alone 1, ahead of 1",
+  ]
 }
 
 // b's row comes first, since it needs more.

@@ -118,6 +118,13 @@ test "a resolution can be whole ticks even if one tick's span is rounded" {
   expect meter.suggest(0.75).delay == delay
 }
 
+test "a rounded span stands for its ticks, though their multiples drift from its own" {
+  var meter = TimeMeter<Thirtieth>.new(resolution: 66666us)
+  for number in [100, 97, 0, 101] { meter.add(Thirtieth { number: u8(number) }) }
+  most = meter.suggest(0.75)
+  expect most.delay == 133333us and most.caught == 3 and most.items == 4
+}
+
 test "the longest Duration is a resolution like any other" {
   var meter = TimeMeter<Moment>.new(resolution: Duration.from_seconds(Int.max_value()))
   for seconds in [100, 97, 0, 101] { meter.add(Moment.from_seconds(seconds)) }

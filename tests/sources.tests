@@ -75,6 +75,15 @@ test "items that name no source share a row, whatever their labels" {
   expect fair(found) == (3, 3) and split(found) == (3, 3)
 }
 
+test "a second source can join after the first has been late by a thousand different amounts" {
+  opening = List.filled_by(1000, at => Arrival { source: "a", time: 1000 - at })
+  meter = meter_of(opening + read_feed("b:2000 a:1500"))
+  found = meter.by_source(0.5)
+  expect meter.suggest(0.5).delay == 499 and meter.suggest(0.5).caught == 501
+  expect found.items == 1002 and fair(found) == (500, 503) and split(found) == (498, 501)
+  expect rows(found) == [("a", 1001, 501, 500, 499, 0), ("b", 1, 0, 0, 0, 1)]
+}
+
 test "sources may be any distance apart" {
   (first, last) = (Int.min_value(), Int.max_value())
   resolution: u64 = each(1, 2, 1 << 63, u64.max_value())

@@ -199,6 +199,11 @@ test "nor does it for whole spans" {
   expect shows(report_on(first, second, 0.7), lateness: "4", delay: "5")
 }
 
+test "an error that shows in a float's print counts" {
+  report = report_on(Beat { number: 1 }, Beat { number: 0 }, 1.0 / 3.0)
+  expect shows(report, lateness: "3", delay: "4")
+}
+
 // These three count milliseconds too. The last two have spans that don't print as what they hold.
 data Narrow { number: u16 }
 data Wrapped { number: u16 }
