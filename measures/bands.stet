@@ -5,11 +5,9 @@
 
 part bands_proofs
 
-import ./excerpt { Entry, Excerpt, extent, total_up_to }
+import ./counts { Counts, Frequency, total_up_to, values_of }
+import ./excerpt { Excerpt, extent }
 import ./tally { up_to }
-
-// How often each value has been seen. Nothing is removed, so an entry keeps its position.
-pub type Counts = Map<u64, Int>
 
 // No band is split until it has at least this many distinct values.
 pub type BandLimit = Size where it >= 2
@@ -28,27 +26,27 @@ pub type Bands {
   pub readonly waiting: List<u64> = [],
 }
 
-// The positions are those of the band's entries in the counts. Copies of the entries would take
-// four times the memory.
+// The positions are those of the band's frequencies in the counts. Copies of the frequencies would
+// take four times the memory.
 type Band { least: u64, greatest: u64, total: Int, positions: List<u32> }
 
 pub fn Bands.of(counts: Counts) -> Bands {
-  claim result.is_index_of(counts.entry_list()) and result.waiting.size == 0
+  claim result.is_index_of(counts.frequencies()) and result.waiting.size == 0
 
-  positions = List.filled_by(counts.size, at => u32(at))
-  proof widest_has_all(counts.entry_list())
-  widest = Band { least: 0, greatest: u64.max_value(), total: counts.values().sum(), positions }
+  positions = List.filled_by(counts.distinct_values(), at => u32(at))
+  proof widest_has_all(counts.frequencies())
+  widest = Band { least: 0, greatest: u64.max_value(), total: counts.total(), positions }
   Bands { in_order: [widest] }
 }
 
 pub fn Bands.add(edit self, edit counts: Counts, value: u64, band_limit: BandLimit) {
-  spec is_valid = (old self).is_index_of((old counts).entry_list())
+  spec is_valid = (old self).is_index_of((old counts).frequencies())
 
-  claim if is_valid { @is_index_of(counts.entry_list()) }
+  claim if is_valid { @is_index_of(counts.frequencies()) }
   claim if is_valid {
     every limit: u64 {
-      @up_to(counts.entry_list(), limit)
-        == (old self).up_to((old counts).entry_list(), limit) + Int(value <= limit)
+      @up_to(counts.frequencies(), limit)
+        == (old self).up_to((old counts).frequencies(), limit) + Int(value <= limit)
     }
   }
 
@@ -57,22 +55,22 @@ pub fn Bands.add(edit self, edit counts: Counts, value: u64, band_limit: BandLim
 }
 
 fn Bands.count_batch(edit self, edit counts: Counts, band_limit: BandLimit) {
-  spec is_valid = (old self).is_index_of((old counts).entry_list())
+  spec is_valid = (old self).is_index_of((old counts).frequencies())
 
-  claim if is_valid { @is_index_of(counts.entry_list()) }
+  claim if is_valid { @is_index_of(counts.frequencies()) }
   claim if is_valid {
     every limit: u64 {
-      @up_to(counts.entry_list(), limit) == (old self).up_to((old counts).entry_list(), limit)
+      @up_to(counts.frequencies(), limit) == (old self).up_to((old counts).frequencies(), limit)
     }
   }
 
-  spec before = counts.entry_list()
+  spec before = counts.frequencies()
 
   // A value's home is the place of its band in the list.
   homes = @waiting.map(value => @find(value))
   new_homes = count_all(edit counts, @waiting).map(at => homes[at])
   prove if is_valid {
-    values_of(counts.entry_list())[..before.size] == values_of(before)
+    values_of(counts.frequencies())[..before.size] == values_of(before)
   }
 
   add_to_totals(edit @in_order, homes, proof_only(@waiting))
@@ -81,31 +79,31 @@ fn Bands.count_batch(edit self, edit counts: Counts, band_limit: BandLimit) {
 
   // A batch is small beside a band, so one split for each keeps up.
   is_full = @in_order[fullest].positions.size >= max(band_limit, size_ratio * @in_order.size)
-  prove if is_valid { @is_index_of(counts.entry_list()) }
+  prove if is_valid { @is_index_of(counts.frequencies()) }
   if is_full { @split(fullest, counts) }
 }
 
 // Returns the places in the batch of the values that were new.
 fn count_all(edit counts: Counts, batch: [u64]) -> List<Int> {
-  spec before = (old counts).entry_list()
+  spec before = (old counts).frequencies()
 
-  claim has_gained(counts.entry_list(), before, batch, result)
+  claim has_gained(counts.frequencies(), before, batch, result)
   claim every limit: i128 {
-    total_up_to(counts.entry_list(), limit) == total_up_to(before, limit) + up_to(batch, limit)
+    total_up_to(counts.frequencies(), limit) == total_up_to(before, limit) + up_to(batch, limit)
   }
 
   var places = List<Int>()
   places.reserve(batch.size)
   for at, value in batch {
-    invariant has_gained(counts.entry_list(), before, batch, places)
+    invariant has_gained(counts.frequencies(), before, batch, places)
     invariant every limit: i128 {
-      total_up_to(counts.entry_list(), limit)
+      total_up_to(counts.frequencies(), limit)
         == total_up_to(before, limit) + up_to(batch[..at], limit)
     }
 
-    known = counts.size
-    counts.get_or_insert(value, 0) += 1
-    if counts.size > known { places.push(at) }
+    known = counts.distinct_values()
+    counts.add(value)
+    if counts.distinct_values() > known { places.push(at) }
   }
 
   places
@@ -121,19 +119,20 @@ fn add_to_totals(edit bands: List<Band>, homes: [Int], batch: ProofOnly<List<u64
   for home in homes { bands[home].total += 1 }
 }
 
-// Puts the last entries of the counts in their homes, and returns the fullest of those or band 0.
+// Puts the last frequencies of the counts in their homes, and returns the fullest of those or
+// band 0.
 fn add_positions(edit bands: List<Band>, counts: Counts, homes: [Int]) -> Int {
-  spec values = values_of(counts.entry_list())
+  spec values = values_of(counts.frequencies())
   spec is_valid = cover_all(old bands)
-    and homes.size <= counts.size
-    and have_positions_for(old bands, old bands, values[..counts.size - homes.size])
+    and homes.size <= counts.distinct_values()
+    and have_positions_for(old bands, old bands, values[..counts.distinct_values() - homes.size])
     and every at, home in homes {
-      is_home(old bands, home, values[counts.size - homes.size + at])
+      is_home(old bands, home, values[counts.distinct_values() - homes.size + at])
     }
 
   claim if is_valid { have_positions_for(bands, old bands, values) }
 
-  first = counts.size - homes.size
+  first = counts.distinct_values() - homes.size
   var fullest = 0
   for at, home in homes {
     invariant if is_valid { have_positions_for(bands, old bands, values[..first + at]) }
@@ -152,13 +151,13 @@ fn Bands.find(self, value: u64) -> Int {
 }
 
 fn Bands.split(edit self, at: Int, counts: Counts) {
-  spec is_valid = (old self).is_index_of(counts.entry_list()) and (old self).waiting.size == 0
+  spec is_valid = (old self).is_index_of(counts.frequencies()) and (old self).waiting.size == 0
 
-  claim if is_valid { @is_index_of(counts.entry_list()) and @waiting.size == 0 }
+  claim if is_valid { @is_index_of(counts.frequencies()) and @waiting.size == 0 }
 
   band = @in_order[at]
-  own = Excerpt { below: 0, entries: band.entries(counts) }
-  (low, high) = extent(own.entries)
+  own = Excerpt { below: 0, frequencies: band.frequencies(counts) }
+  (low, high) = extent(own.frequencies)
   middle = low + (high - low) / 2
   lower = band.part(counts, band.least, middle, own.count_up_to(middle))
   upper = band.part(counts, middle + 1, band.greatest, band.total - lower.total)
@@ -167,25 +166,25 @@ fn Bands.split(edit self, at: Int, counts: Counts) {
 }
 
 fn Band.part(self, counts: Counts, least: u64, greatest: u64, total: Int) -> Band {
-  spec is_valid = is_band(self, counts.entry_list())
+  spec is_valid = is_band(self, counts.frequencies())
 
   require @least <= least <= greatest <= @greatest
   claim if is_valid {
-    result.positions == positions_in(values_of(counts.entry_list()), least, greatest)
+    result.positions == positions_in(values_of(counts.frequencies()), least, greatest)
   }
 
   claim result.least == least and result.greatest == greatest and result.total == total
 
-  positions = @positions.filter(at => least <= counts.key_at(at) <= greatest)
+  positions = @positions.filter(at => least <= counts.at(at).value <= greatest)
   proof if is_valid {
-    narrowing(values_of(counts.entry_list()), @positions, @least, @greatest, least, greatest)
+    narrowing(values_of(counts.frequencies()), @positions, @least, @greatest, least, greatest)
   }
 
   Band { least, greatest, total, positions }
 }
 
-fn Band.entries(self, counts: Counts) -> List<Entry> {
-  spec all = counts.entry_list()
+fn Band.frequencies(self, counts: Counts) -> List<Frequency> {
+  spec all = counts.frequencies()
   spec is_valid =
     @positions == positions_in(values_of(all), @least, @greatest) and @least <= @greatest
 
@@ -195,32 +194,32 @@ fn Band.entries(self, counts: Counts) -> List<Entry> {
     }
   }
 
-  entries = @positions.map(at => Entry { key: counts.key_at(at), value: counts.value_at(at) })
+  frequencies = @positions.map(at => counts.at(at))
   prove every limit: i128 {
     if is_valid {
-      total_up_to(entries, limit) == total_between(all, @least, min(limit, @greatest))
+      total_up_to(frequencies, limit) == total_between(all, @least, min(limit, @greatest))
     }
   } by {
-    gathering(all, entries, @least, @greatest, limit)
+    gathering(all, frequencies, @least, @greatest, limit)
   }
 
-  entries
+  frequencies
 }
 
 // Returns an excerpt that rightly counts the values up to this limit.
 pub fn Bands.around_limit(self, counts: Counts, limit: u64) -> Excerpt {
-  spec is_valid = @is_index_of(counts.entry_list())
+  spec is_valid = @is_index_of(counts.frequencies())
 
-  claim if is_valid { result.up_to(limit) == @up_to(counts.entry_list(), limit) }
+  claim if is_valid { result.up_to(limit) == @up_to(counts.frequencies(), limit) }
 
   at = @find(limit)
-  proof if is_valid { totals_add_up(self, counts.entry_list(), at) }
+  proof if is_valid { totals_add_up(self, counts.frequencies(), at) }
   @excerpt(counts, at, counted: @in_order[..at].sum(band => band.total))
 }
 
 // Returns an excerpt whose count reaches `needed` at the same limit as the true one.
 pub fn Bands.around_count(self, counts: Counts, needed: Int) -> Excerpt {
-  spec all = counts.entry_list()
+  spec all = counts.frequencies()
   spec is_valid = @is_index_of(all) and 0 < needed <= @up_to(all, u64.max_value())
 
   claim if is_valid { result.below < needed <= result.up_to(u64.max_value()) }
@@ -254,7 +253,7 @@ fn Bands.falls_short(self, counted: Int, limit: u64, needed: Int) -> Bool {
 
 // `counted` is the total of the earlier bands.
 fn Bands.excerpt(self, counts: Counts, at: Int, counted: Int) -> Excerpt {
-  spec all = counts.entry_list()
+  spec all = counts.frequencies()
   spec is_valid = @is_index_of(all)
     and 0 <= at < @in_order.size
     and counted == total_up_to(all, @in_order[at].least - 1)
@@ -268,32 +267,32 @@ fn Bands.excerpt(self, counts: Counts, at: Int, counted: Int) -> Excerpt {
   }
 
   band = @in_order[at]
-  var below = counted, entries = band.entries(counts)
+  var below = counted, frequencies = band.frequencies(counts)
   for done, value in @waiting {
     invariant if is_valid {
       every limit: i128 {
         within = max(band.least - 1, min(limit, band.greatest))
-        below + total_up_to(entries, limit)
+        below + total_up_to(frequencies, limit)
           == total_up_to(all, within) + up_to(@waiting[..done], within)
       }
     }
 
     below += Int(value < band.least)
-    if band.least <= value <= band.greatest { entries.push(Entry { key: value, value: 1 }) }
+    if band.least <= value <= band.greatest { frequencies.push(Frequency { value, count: 1 }) }
   }
 
-  Excerpt { below, entries }
+  Excerpt { below, frequencies }
 }
 
 // The number of values that are no more than the limit, whether they're counted or waiting.
-pub spec fn Bands.up_to(self, entries: [Entry], limit: Int) -> Int {
-  total_up_to(entries, limit) + up_to(@waiting, limit)
+pub spec fn Bands.up_to(self, frequencies: [Frequency], limit: Int) -> Int {
+  total_up_to(frequencies, limit) + up_to(@waiting, limit)
 }
 
 // Make this a claim's condition, and not a `proved require`. Even one of those, here or in Excerpt,
 // has each user's program prove much of the package again.
-pub spec fn Bands.is_index_of(self, entries: [Entry]) -> Bool {
-  cover_all(@in_order) and every band in @in_order { is_band(band, entries) }
+pub spec fn Bands.is_index_of(self, frequencies: [Frequency]) -> Bool {
+  cover_all(@in_order) and every band in @in_order { is_band(band, frequencies) }
 }
 
 // Each u64 is in just one band, and the bands are in order.
@@ -308,7 +307,7 @@ spec fn cover_all(bands: [Band]) -> Bool {
     }
 }
 
-spec fn is_band(band: Band, entries: [Entry]) -> Bool {
-  band.positions == positions_in(values_of(entries), band.least, band.greatest)
-    and band.total == total_between(entries, band.least, band.greatest)
+spec fn is_band(band: Band, frequencies: [Frequency]) -> Bool {
+  band.positions == positions_in(values_of(frequencies), band.least, band.greatest)
+    and band.total == total_between(frequencies, band.least, band.greatest)
 }

@@ -27,21 +27,24 @@ spec fn is_home(bands: [Band], at: Int, value: u64) -> Bool {
 }
 
 // The values are those from before, and then those at these places in the batch.
-spec fn has_gained(entries: [Entry], before: [Entry], batch: [u64], places: [Int]) -> Bool {
-  entries.size == before.size + places.size
-    and (every at, entry in before { entries[at].key == entry.key })
+spec fn has_gained(
+  frequencies: [Frequency],
+  before: [Frequency],
+  batch: [u64],
+  places: [Int],
+) -> Bool {
+  frequencies.size == before.size + places.size
+    and (every at, seen in before { frequencies[at].value == seen.value })
     and every at, place in places {
-      0 <= place < batch.size and entries[before.size + at].key == batch[place]
+      0 <= place < batch.size and frequencies[before.size + at].value == batch[place]
     }
 }
 
-spec fn values_of(entries: [Entry]) -> [u64] { entries.map(entry => entry.key) }
-
-spec fn total_between(entries: [Entry], least: Int, greatest: Int) -> Int {
+spec fn total_between(frequencies: [Frequency], least: Int, greatest: Int) -> Int {
   if greatest < least {
     0
   } else {
-    total_up_to(entries, greatest) - total_up_to(entries, least - 1)
+    total_up_to(frequencies, greatest) - total_up_to(frequencies, least - 1)
   }
 }
 
@@ -57,10 +60,10 @@ spec fn is_between(values: [u64], at: Int, least: Int, greatest: Int) -> Bool {
   values.get(at) is some(value) and least <= value <= greatest
 }
 
-proof fn widest_has_all(entries: [Entry]) {
-  claim positions_in(values_of(entries), 0, u64.max_value()) == range_list(0, entries.size)
+proof fn widest_has_all(frequencies: [Frequency]) {
+  claim positions_in(values_of(frequencies), 0, u64.max_value()) == range_list(0, frequencies.size)
 
-  if entries.size > 0 { widest_has_all(entries[..entries.size - 1]) }
+  if frequencies.size > 0 { widest_has_all(frequencies[..frequencies.size - 1]) }
 }
 
 proof fn narrowing(values: [u64], wide: [u32], from: Int, to: Int, least: Int, greatest: Int) {
@@ -82,24 +85,24 @@ proof fn narrowing(values: [u64], wide: [u32], from: Int, to: Int, least: Int, g
   }
 }
 
-proof fn gathering(all: [Entry], gathered: [Entry], least: Int, greatest: Int, limit: Int) {
+proof fn gathering(all: [Frequency], gathered: [Frequency], least: Int, greatest: Int, limit: Int) {
   spec positions = positions_in(values_of(all), least, greatest)
 
   require gathered.size == positions.size
-    and every at, entry in gathered { entry == all[positions[at]] }
+    and every at, seen in gathered { seen == all[positions[at]] }
 
   claim total_up_to(gathered, limit) == total_between(all, least, min(limit, greatest))
 
-  if all.last() is some(entry) {
-    rest = if least <= entry.key <= greatest { gathered[..gathered.size - 1] } else { gathered }
+  if all.last() is some(seen) {
+    rest = if least <= seen.value <= greatest { gathered[..gathered.size - 1] } else { gathered }
     gathering(all[..all.size - 1], rest, least, greatest, limit)
   }
 }
 
-proof fn totals_add_up(bands: Bands, entries: [Entry], at: Int) {
-  require 0 <= at < bands.in_order.size and bands.is_index_of(entries)
+proof fn totals_add_up(bands: Bands, frequencies: [Frequency], at: Int) {
+  require 0 <= at < bands.in_order.size and bands.is_index_of(frequencies)
   claim bands.in_order[..at].sum(band => band.total)
-    == total_up_to(entries, bands.in_order[at].least - 1)
+    == total_up_to(frequencies, bands.in_order[at].least - 1)
 
-  if at > 0 { totals_add_up(bands, entries, at - 1) }
+  if at > 0 { totals_add_up(bands, frequencies, at - 1) }
 }

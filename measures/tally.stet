@@ -1,12 +1,13 @@
 // Counts how often each value has been seen, so its memory grows with the number of distinct
 // values.
-import ./bands { BandLimit, Bands, Counts }
-import ./excerpt { Entry, Excerpt, total_up_to }
+import ./bands { BandLimit, Bands }
+import ./counts { Counts, Frequency, total_up_to }
+import ./excerpt { Excerpt }
 
 pub type Tally {
   // Most items are in order, so this saves most lookups.
   zeros: Int = 0,
-  times_seen: Counts = Map(),
+  times_seen: Counts = Counts.new(),
   size: Int = 0,
 
   // There's none until the values would fill a band, since a meter can have a great many small
@@ -16,15 +17,19 @@ pub type Tally {
   pub readonly values: ProofOnly<List<u64>> = proof_only([]),
 }
   claim @size == @values.size and @zeros == up_to(@values, 0)
-  claim if @index is some(bands) { bands.is_index_of(@times_seen.entry_list()) }
+  claim if @index is some(bands) { bands.is_index_of(@times_seen.frequencies()) }
   claim every limit: u64 {
-    @zeros + held_up_to(@times_seen.entry_list(), @index, limit) == up_to(@values, limit)
+    @zeros + held_up_to(@times_seen.frequencies(), @index, limit) == up_to(@values, limit)
   }
 
 pub spec fn up_to(values: [u64], limit: Int) -> Int { values.count(value => value <= limit) }
 
-spec fn held_up_to(entries: [Entry], index: Bands?, limit: Int) -> Int {
-  if index is some(bands) { bands.up_to(entries, limit) } else { total_up_to(entries, limit) }
+spec fn held_up_to(frequencies: [Frequency], index: Bands?, limit: Int) -> Int {
+  if index is some(bands) {
+    bands.up_to(frequencies, limit)
+  } else {
+    total_up_to(frequencies, limit)
+  }
 }
 
 pub fn Tally.new(band_limit: BandLimit = 512) -> Tally {
@@ -41,8 +46,8 @@ pub fn Tally.add(edit self, value: u64) {
   } else if edit @index is some(bands) {
     bands.add(edit @times_seen, value, @band_limit)
   } else {
-    @times_seen.get_or_insert(value, 0) += 1
-    if @times_seen.size >= @band_limit { @index = Bands.of(@times_seen) }
+    @times_seen.add(value)
+    if @times_seen.distinct_values() >= @band_limit { @index = Bands.of(@times_seen) }
   }
 
   @size += 1
@@ -70,4 +75,4 @@ pub fn Tally.smallest_limit(self, needed: Int) -> u64 {
   near.smallest_limit(rest)
 }
 
-fn Tally.whole(self) -> Excerpt { Excerpt { below: 0, entries: @times_seen.entry_list() } }
+fn Tally.whole(self) -> Excerpt { Excerpt { below: 0, frequencies: @times_seen.frequencies() } }

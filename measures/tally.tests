@@ -56,9 +56,9 @@ test "bands stay few and small, in whatever order the values come" {
   for value in values { tally.add(value) }
   compare_with_list(tally, values)
 
-  // A question reads every band's total and one band's entries, so neither may come near 2,500.
+  // A question reads every band's total and one band's frequencies, so neither may come near 2,500.
   index = try tally.index
   excerpts = values.map(value => index.around_limit(tally.times_seen, value))
-  expect excerpts.all(excerpt => excerpt.entries.size <= 400)
+  expect excerpts.all(excerpt => excerpt.frequencies.size <= 400)
   expect Set.of(excerpts.map(excerpt => excerpt.below)).size <= 75
 }
