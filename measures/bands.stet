@@ -1,5 +1,5 @@
-// An index to a large tally's counts. It divides the u64s into ranges, called bands, and keeps a
-// total for each. So a question only has to read the totals, and the counts of one band.
+// Holds a large tally's counts, with an index. That divides the u64s into ranges, called bands, and
+// keeps a total for each. So a question only has to read the totals, and the counts of one band.
 //
 // A band's values aren't kept in order, since adding them would be two or three times as slow.
 
@@ -18,69 +18,63 @@ const size_ratio = 8
 
 const largest_batch = 128
 
+// Each value that has been added is either in `counts` or in `waiting`.
 pub type Bands {
+  counts: Counts,
   in_order: List<Band>,
 
-  // These values aren't in the counts or the bands yet. Adding a batch at a time lets the processor
-  // overlap its waits for memory, which pays for most of the index.
-  pub readonly waiting: List<u64> = [],
+  // Counting a batch at a time lets the processor overlap its waits for memory, which pays for most
+  // of the index.
+  waiting: List<u64> = [],
 }
+  claim cover_all(@in_order)
+  claim every band in @in_order { is_band(band, @counts.frequencies()) }
 
-// The positions are those of the band's frequencies in the counts. Copies of the frequencies would
-// take four times the memory.
+// The positions are those of the band's values in the counts. Copies of the values and their counts
+// would take four times the memory.
 type Band { least: u64, greatest: u64, total: Int, positions: List<u32> }
 
-pub fn Bands.of(counts: Counts) -> Bands {
-  claim result.is_index_of(counts.frequencies()) and result.waiting.size == 0
+// The number of values that are no more than the limit, whether they're counted or waiting.
+pub spec fn Bands.up_to(self, limit: Int) -> Int {
+  total_up_to(@counts.frequencies(), limit) + up_to(@waiting, limit)
+}
+
+pub fn Bands.of(take counts: Counts) -> Bands {
+  claim every limit: u64 {
+    result.up_to(limit) == total_up_to((old counts).frequencies(), limit)
+  }
 
   positions = List.filled_by(counts.distinct_values(), at => u32(at))
   proof widest_has_all(counts.frequencies())
   widest = Band { least: 0, greatest: u64.max_value(), total: counts.total(), positions }
-  Bands { in_order: [widest] }
+  Bands { counts, in_order: [widest] }
 }
 
-pub fn Bands.add(edit self, edit counts: Counts, value: u64, band_limit: BandLimit) {
-  spec is_valid = (old self).is_index_of((old counts).frequencies())
-
-  claim if is_valid { @is_index_of(counts.frequencies()) }
-  claim if is_valid {
-    every limit: u64 {
-      @up_to(counts.frequencies(), limit)
-        == (old self).up_to((old counts).frequencies(), limit) + Int(value <= limit)
-    }
+pub fn Bands.add(edit self, value: u64, band_limit: BandLimit) {
+  claim every limit: u64 {
+    @up_to(limit) == (old self).up_to(limit) + Int(value <= limit)
   }
 
   @waiting.push(value)
-  if @waiting.size >= min(band_limit, largest_batch) { @count_batch(edit counts, band_limit) }
+  if @waiting.size >= min(band_limit, largest_batch) { @count_batch(band_limit) }
 }
 
-fn Bands.count_batch(edit self, edit counts: Counts, band_limit: BandLimit) {
-  spec is_valid = (old self).is_index_of((old counts).frequencies())
+fn Bands.count_batch(edit self, band_limit: BandLimit) {
+  claim every limit: u64 { @up_to(limit) == (old self).up_to(limit) }
 
-  claim if is_valid { @is_index_of(counts.frequencies()) }
-  claim if is_valid {
-    every limit: u64 {
-      @up_to(counts.frequencies(), limit) == (old self).up_to((old counts).frequencies(), limit)
-    }
-  }
-
-  spec before = counts.frequencies()
+  spec before = @counts.frequencies()
 
   // A value's home is the place of its band in the list.
   homes = @waiting.map(value => @find(value))
-  new_homes = count_all(edit counts, @waiting).map(at => homes[at])
-  prove if is_valid {
-    values_of(counts.frequencies())[..before.size] == values_of(before)
-  }
-
+  new_homes = count_all(edit @counts, @waiting).map(at => homes[at])
+  prove values_of(@counts.frequencies())[..before.size] == values_of(before)
   add_to_totals(edit @in_order, homes, proof_only(@waiting))
-  fullest = add_positions(edit @in_order, counts, new_homes)
+  fullest = add_positions(edit @in_order, @counts, new_homes)
   @waiting.clear()
 
   // A batch is small beside a band, so one split for each keeps up.
   is_full = @in_order[fullest].positions.size >= max(band_limit, size_ratio * @in_order.size)
-  prove if is_valid { @is_index_of(counts.frequencies()) }
-  if is_full { @split(fullest, counts) }
+  if is_full { @split(fullest) }
 }
 
 // Returns the places in the batch of the values that were new.
@@ -145,22 +139,20 @@ fn add_positions(edit bands: List<Band>, counts: Counts, homes: [Int]) -> Int {
 }
 
 fn Bands.find(self, value: u64) -> Int {
-  claim if cover_all(@in_order) { is_home(@in_order, result, value) }
+  claim is_home(@in_order, result, value)
 
   @in_order.partition_point(band => band.greatest < value)
 }
 
-fn Bands.split(edit self, at: Int, counts: Counts) {
-  spec is_valid = (old self).is_index_of(counts.frequencies()) and (old self).waiting.size == 0
-
-  claim if is_valid { @is_index_of(counts.frequencies()) and @waiting.size == 0 }
+fn Bands.split(edit self, at: Int) {
+  claim identical(@counts, old @counts) and @waiting == old @waiting
 
   band = @in_order[at]
-  own = Excerpt { below: 0, frequencies: band.frequencies(counts) }
+  own = Excerpt { below: 0, frequencies: band.frequencies(@counts) }
   (low, high) = extent(own.frequencies)
   middle = low + (high - low) / 2
-  lower = band.part(counts, band.least, middle, own.count_up_to(middle))
-  upper = band.part(counts, middle + 1, band.greatest, band.total - lower.total)
+  lower = band.part(@counts, band.least, middle, own.count_up_to(middle))
+  upper = band.part(@counts, middle + 1, band.greatest, band.total - lower.total)
   @in_order[at] = lower
   @in_order.insert(at + 1, upper)
 }
@@ -207,41 +199,42 @@ fn Band.frequencies(self, counts: Counts) -> List<Frequency> {
 }
 
 // Returns an excerpt that rightly counts the values up to this limit.
-pub fn Bands.around_limit(self, counts: Counts, limit: u64) -> Excerpt {
-  spec is_valid = @is_index_of(counts.frequencies())
-
-  claim if is_valid { result.up_to(limit) == @up_to(counts.frequencies(), limit) }
+pub fn Bands.around_limit(self, limit: u64) -> Excerpt {
+  claim result.up_to(limit) == @up_to(limit)
 
   at = @find(limit)
-  proof if is_valid { totals_add_up(self, counts.frequencies(), at) }
-  @excerpt(counts, at, counted: @in_order[..at].sum(band => band.total))
+  proof totals_add_up(self, at)
+  @excerpt(at, counted: @in_order[..at].sum(band => band.total))
 }
 
 // Returns an excerpt whose count reaches `needed` at the same limit as the true one.
-pub fn Bands.around_count(self, counts: Counts, needed: Int) -> Excerpt {
-  spec all = counts.frequencies()
-  spec is_valid = @is_index_of(all) and 0 < needed <= @up_to(all, u64.max_value())
+pub fn Bands.around_count(self, needed: Int) -> Excerpt {
+  // Make this a claim's condition, and not a `proved require`. Even one of those, here or in
+  // Excerpt, has each user's program prove much of the package again.
+  spec reaches = 0 < needed <= @up_to(u64.max_value())
 
-  claim if is_valid { result.below < needed <= result.up_to(u64.max_value()) }
-  claim if is_valid {
+  claim if reaches { result.below < needed <= result.up_to(u64.max_value()) }
+  claim if reaches {
     every limit: u64 {
-      if result.reaches_at(needed, limit) { @up_to(all, limit - 1) < needed <= @up_to(all, limit) }
+      if result.reaches_at(needed, limit) { @up_to(limit - 1) < needed <= @up_to(limit) }
     }
   }
 
   var at = 0, counted = 0
   while @falls_short(counted + @in_order[at].total, @in_order[at].greatest, needed) {
-    invariant if is_valid {
-      0 <= at < @in_order.size and @up_to(all, @in_order[at].least - 1) < needed
+    invariant if reaches {
+      0 <= at < @in_order.size and @up_to(@in_order[at].least - 1) < needed
     }
 
-    invariant if is_valid { counted == total_up_to(all, @in_order[at].least - 1) }
+    invariant if reaches {
+      counted == total_up_to(@counts.frequencies(), @in_order[at].least - 1)
+    }
 
     counted += @in_order[at].total
     at += 1
   }
 
-  @excerpt(counts, at, counted)
+  @excerpt(at, counted)
 }
 
 // The first test spares most bands a look at the waiting values.
@@ -251,23 +244,22 @@ fn Bands.falls_short(self, counted: Int, limit: u64, needed: Int) -> Bool {
   counted + @waiting.size < needed or counted + @waiting.count(value => value <= limit) < needed
 }
 
-// `counted` is the total of the earlier bands.
-fn Bands.excerpt(self, counts: Counts, at: Int, counted: Int) -> Excerpt {
-  spec all = counts.frequencies()
-  spec is_valid = @is_index_of(all)
-    and 0 <= at < @in_order.size
-    and counted == total_up_to(all, @in_order[at].least - 1)
+// Returns one band's values, with those that are waiting for it. `counted` is the total of the
+// earlier bands.
+fn Bands.excerpt(self, at: Int, counted: Int) -> Excerpt {
+  spec all = @counts.frequencies()
+  spec is_valid = 0 <= at < @in_order.size and counted == total_up_to(all, @in_order[at].least - 1)
 
-  claim if is_valid { result.below == @up_to(all, @in_order[at].least - 1) }
+  claim if is_valid { result.below == @up_to(@in_order[at].least - 1) }
   claim if is_valid {
     every limit: i128 {
       result.up_to(limit)
-        == @up_to(all, max(@in_order[at].least - 1, min(limit, @in_order[at].greatest)))
+        == @up_to(max(@in_order[at].least - 1, min(limit, @in_order[at].greatest)))
     }
   }
 
   band = @in_order[at]
-  var below = counted, frequencies = band.frequencies(counts)
+  var below = counted, frequencies = band.frequencies(@counts)
   for done, value in @waiting {
     invariant if is_valid {
       every limit: i128 {
@@ -282,32 +274,4 @@ fn Bands.excerpt(self, counts: Counts, at: Int, counted: Int) -> Excerpt {
   }
 
   Excerpt { below, frequencies }
-}
-
-// The number of values that are no more than the limit, whether they're counted or waiting.
-pub spec fn Bands.up_to(self, frequencies: [Frequency], limit: Int) -> Int {
-  total_up_to(frequencies, limit) + up_to(@waiting, limit)
-}
-
-// Make this a claim's condition, and not a `proved require`. Even one of those, here or in Excerpt,
-// has each user's program prove much of the package again.
-pub spec fn Bands.is_index_of(self, frequencies: [Frequency]) -> Bool {
-  cover_all(@in_order) and every band in @in_order { is_band(band, frequencies) }
-}
-
-// Each u64 is in just one band, and the bands are in order.
-spec fn cover_all(bands: [Band]) -> Bool {
-  bands.size > 0
-    and bands[0].least == 0
-    and bands[bands.size - 1].greatest == u64.max_value()
-    and (every band in bands { band.least <= band.greatest })
-    and (every at in 1..bands.size { bands[at].least == bands[at - 1].greatest + 1 })
-    and every later in 0..bands.size {
-      every earlier in 0..later { bands[earlier].greatest < bands[later].least }
-    }
-}
-
-spec fn is_band(band: Band, frequencies: [Frequency]) -> Bool {
-  band.positions == positions_in(values_of(frequencies), band.least, band.greatest)
-    and band.total == total_between(frequencies, band.least, band.greatest)
 }

@@ -2,6 +2,23 @@
 
 part of bands
 
+// Each u64 is in just one band, and the bands are in order.
+spec fn cover_all(bands: [Band]) -> Bool {
+  bands.size > 0
+    and bands[0].least == 0
+    and bands[bands.size - 1].greatest == u64.max_value()
+    and (every band in bands { band.least <= band.greatest })
+    and (every at in 1..bands.size { bands[at].least == bands[at - 1].greatest + 1 })
+    and every later in 0..bands.size {
+      every earlier in 0..later { bands[earlier].greatest < bands[later].least }
+    }
+}
+
+spec fn is_band(band: Band, frequencies: [Frequency]) -> Bool {
+  band.positions == positions_in(values_of(frequencies), band.least, band.greatest)
+    and band.total == total_between(frequencies, band.least, band.greatest)
+}
+
 // Each of these two says how one field of the bands has changed, and that the rest haven't.
 spec fn have_totals_for(bands: [Band], before: [Band], added: [u64]) -> Bool {
   bands.size == before.size and every at, band in bands {
@@ -99,10 +116,10 @@ proof fn gathering(all: [Frequency], gathered: [Frequency], least: Int, greatest
   }
 }
 
-proof fn totals_add_up(bands: Bands, frequencies: [Frequency], at: Int) {
-  require 0 <= at < bands.in_order.size and bands.is_index_of(frequencies)
+proof fn totals_add_up(bands: Bands, at: Int) {
+  require 0 <= at < bands.in_order.size
   claim bands.in_order[..at].sum(band => band.total)
-    == total_up_to(frequencies, bands.in_order[at].least - 1)
+    == total_up_to(bands.counts.frequencies(), bands.in_order[at].least - 1)
 
-  if at > 0 { totals_add_up(bands, frequencies, at - 1) }
+  if at > 0 { totals_add_up(bands, at - 1) }
 }

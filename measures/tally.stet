@@ -1,36 +1,25 @@
 // Counts how often each value has been seen, so its memory grows with the number of distinct
 // values.
 import ./bands { BandLimit, Bands }
-import ./counts { Counts, Frequency, total_up_to }
+import ./counts { Counts, total_up_to }
 import ./excerpt { Excerpt }
 
 pub type Tally {
-  // Most items are in order, so this saves most lookups.
+  // Most items are in order, so counting zeros apart saves most lookups.
   zeros: Int = 0,
-  times_seen: Counts = Counts.new(),
+  others: Store = :plain(Counts.new()),
   size: Int = 0,
-
-  // There's none until the values would fill a band, since a meter can have a great many small
-  // tallies.
-  index: Bands? = none,
   band_limit: BandLimit,
   pub readonly values: ProofOnly<List<u64>> = proof_only([]),
 }
   claim @size == @values.size and @zeros == up_to(@values, 0)
-  claim if @index is some(bands) { bands.is_index_of(@times_seen.frequencies()) }
-  claim every limit: u64 {
-    @zeros + held_up_to(@times_seen.frequencies(), @index, limit) == up_to(@values, limit)
-  }
+  claim every limit: u64 { @zeros + @others.up_to(limit) == up_to(@values, limit) }
+
+// The counts aren't put in bands until they'd fill one, since a meter can have a great many small
+// tallies.
+type Store = plain(Counts) | banded(Bands)
 
 pub spec fn up_to(values: [u64], limit: Int) -> Int { values.count(value => value <= limit) }
-
-spec fn held_up_to(frequencies: [Frequency], index: Bands?, limit: Int) -> Int {
-  if index is some(bands) {
-    bands.up_to(frequencies, limit)
-  } else {
-    total_up_to(frequencies, limit)
-  }
-}
 
 pub fn Tally.new(band_limit: BandLimit = 512) -> Tally {
   claim result.values.size == 0
@@ -41,15 +30,7 @@ pub fn Tally.new(band_limit: BandLimit = 512) -> Tally {
 pub fn Tally.add(edit self, value: u64) {
   claim @values == old @values + [value]
 
-  if value == 0 {
-    @zeros += 1
-  } else if edit @index is some(bands) {
-    bands.add(edit @times_seen, value, @band_limit)
-  } else {
-    @times_seen.add(value)
-    if @times_seen.distinct_values() >= @band_limit { @index = Bands.of(@times_seen) }
-  }
-
+  if value == 0 { @zeros += 1 } else { @others.add(value, @band_limit) }
   @size += 1
   @values = proof_only(@values + [value])
 }
@@ -58,8 +39,7 @@ pub fn Tally.add(edit self, value: u64) {
 pub fn Tally.count_up_to(self, limit: u64) -> Int {
   claim result == up_to(@values, limit)
 
-  near = if @index is some(bands) { bands.around_limit(@times_seen, limit) } else { @whole() }
-  @zeros + near.count_up_to(limit)
+  @zeros + @others.excerpt(bands => bands.around_limit(limit)).count_up_to(limit)
 }
 
 // Returns the smallest limit that at least `needed` of the values are within.
@@ -71,8 +51,36 @@ pub fn Tally.smallest_limit(self, needed: Int) -> u64 {
   if needed <= @zeros { return 0 }
 
   rest = needed - @zeros
-  near = if @index is some(bands) { bands.around_count(@times_seen, rest) } else { @whole() }
-  near.smallest_limit(rest)
+  @others.excerpt(bands => bands.around_count(rest)).smallest_limit(rest)
 }
 
-fn Tally.whole(self) -> Excerpt { Excerpt { below: 0, frequencies: @times_seen.frequencies() } }
+fn Store.add(edit self, value: u64, band_limit: BandLimit) {
+  claim every limit: u64 {
+    @up_to(limit) == (old self).up_to(limit) + Int(value <= limit)
+  }
+
+  match edit self {
+    :plain(counts) => {
+      counts.add(value)
+      if counts.distinct_values() >= band_limit {
+        self = :banded(Bands.of(replace(edit counts, Counts.new())))
+      }
+    }
+    :banded(bands) => bands.add(value, band_limit)
+  }
+}
+
+// Plain counts are few enough for a question to read them all.
+fn Store.excerpt(self, choose_band: fn(Bands) -> Excerpt) -> Excerpt {
+  match self {
+    :plain(counts) => Excerpt { below: 0, frequencies: counts.frequencies() }
+    :banded(bands) => choose_band(bands)
+  }
+}
+
+spec fn Store.up_to(self, limit: Int) -> Int {
+  match self {
+    :plain(counts) => total_up_to(counts.frequencies(), limit)
+    :banded(bands) => bands.up_to(limit)
+  }
+}

@@ -57,8 +57,8 @@ test "bands stay few and small, in whatever order the values come" {
   compare_with_list(tally, values)
 
   // A question reads every band's total and one band's frequencies, so neither may come near 2,500.
-  index = try tally.index
-  excerpts = values.map(value => index.around_limit(tally.times_seen, value))
+  :banded(bands) = tally.others else panic("so many values are put in bands")
+  excerpts = values.map(value => bands.around_limit(value))
   expect excerpts.all(excerpt => excerpt.frequencies.size <= 400)
   expect Set.of(excerpts.map(excerpt => excerpt.below)).size <= 75
 }
