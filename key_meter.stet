@@ -1,9 +1,10 @@
 // Measures the disorder of a stream whose keys can only be compared.
 import ./measures/count { Count }
+import ./measures/counts { up_to }
 import ./measures/profile { Profile, displaced_up_to, displacements, is_profile }
 import ./measures/runs { are_runs }
 import ./measures/share { Share, items_in, makes_up }
-import ./measures/tally { Tally, up_to }
+import ./measures/tally { Tally }
 import ./measures/window { Window, is_displacement, known_displacement }
 import ./measures/worst { Worst, are_worst }
 import ./report

@@ -5,9 +5,8 @@
 
 part bands_proofs
 
-import ./counts { Counts, Frequency, total_up_to, values_of }
+import ./counts { Counts, Frequency, total_up_to, up_to, values_of }
 import ./excerpt { Excerpt, extent }
-import ./tally { up_to }
 
 // No band is split until it has at least this many distinct values.
 pub type BandLimit = Size where it >= 2
@@ -56,94 +55,71 @@ pub fn Bands.add(edit self, value: u64, band_limit: BandLimit) {
   }
 
   @waiting.push(value)
-  if @waiting.size >= min(band_limit, largest_batch) { @count_batch(band_limit) }
-}
-
-fn Bands.count_batch(edit self, band_limit: BandLimit) {
-  claim every limit: u64 { @up_to(limit) == (old self).up_to(limit) }
-
-  spec before = @counts.frequencies()
-
-  // A value's home is the place of its band in the list.
-  homes = @waiting.map(value => @find(value))
-  new_homes = count_all(edit @counts, @waiting).map(at => homes[at])
-  prove values_of(@counts.frequencies())[..before.size] == values_of(before)
-  add_to_totals(edit @in_order, homes, proof_only(@waiting))
-  fullest = add_positions(edit @in_order, @counts, new_homes)
-  @waiting.clear()
+  if @waiting.size < min(band_limit, largest_batch) { return }
 
   // A batch is small beside a band, so one split for each keeps up.
-  is_full = @in_order[fullest].positions.size >= max(band_limit, size_ratio * @in_order.size)
-  if is_full { @split(fullest) }
+  fullest = @count_waiting()
+  if @is_full(fullest, band_limit) { @split(fullest) }
 }
 
-// Returns the places in the batch of the values that were new.
-fn count_all(edit counts: Counts, batch: [u64]) -> List<Int> {
-  spec before = (old counts).frequencies()
+// Moves the waiting values to the counts and the bands. Returns the fullest band that gained a new
+// value, or band 0.
+fn Bands.count_waiting(edit self) -> Int {
+  claim every limit: u64 { @up_to(limit) == (old self).up_to(limit) }
 
-  claim has_gained(counts.frequencies(), before, batch, result)
-  claim every limit: i128 {
-    total_up_to(counts.frequencies(), limit) == total_up_to(before, limit) + up_to(batch, limit)
+  first_new = @counts.distinct_values()
+  repeats = @counts.add_all(@waiting)
+  index_repeats(edit @in_order, repeats)
+  @waiting.clear()
+  index_new_values(edit @in_order, @counts, first_new)
+}
+
+// A value that has been seen before only adds to its band's total.
+fn index_repeats(edit bands: List<Band>, repeats: [u64]) {
+  claim if cover_all(old bands) { have_repeats(bands, old bands, repeats) }
+
+  for done, value in repeats {
+    invariant if cover_all(old bands) { have_repeats(bands, old bands, repeats[..done]) }
+
+    bands[find_band(bands, value)].total += 1
   }
-
-  var places = List<Int>()
-  places.reserve(batch.size)
-  for at, value in batch {
-    invariant has_gained(counts.frequencies(), before, batch, places)
-    invariant every limit: i128 {
-      total_up_to(counts.frequencies(), limit)
-        == total_up_to(before, limit) + up_to(batch[..at], limit)
-    }
-
-    known = counts.distinct_values()
-    counts.add(value)
-    if counts.distinct_values() > known { places.push(at) }
-  }
-
-  places
 }
 
-fn add_to_totals(edit bands: List<Band>, homes: [Int], batch: ProofOnly<List<u64>>) {
-  spec is_valid = cover_all(old bands)
-    and homes.size == batch.size
-    and every at, home in homes { is_home(old bands, home, batch[at]) }
-
-  claim if is_valid { have_totals_for(bands, old bands, batch) }
-
-  for home in homes { bands[home].total += 1 }
-}
-
-// Puts the last frequencies of the counts in their homes, and returns the fullest of those or
-// band 0.
-fn add_positions(edit bands: List<Band>, counts: Counts, homes: [Int]) -> Int {
+// A new value also gives the band its position in the counts, where the new ones are last.
+fn index_new_values(edit bands: List<Band>, counts: Counts, first_new: Size) -> Int {
   spec values = values_of(counts.frequencies())
-  spec is_valid = cover_all(old bands)
-    and homes.size <= counts.distinct_values()
-    and have_positions_for(old bands, old bands, values[..counts.distinct_values() - homes.size])
-    and every at, home in homes {
-      is_home(old bands, home, values[counts.distinct_values() - homes.size + at])
+
+  require first_new <= counts.distinct_values()
+  claim if cover_all(old bands) { have_new_values(bands, old bands, values, first_new) }
+
+  var fullest = 0
+  for position in first_new..counts.distinct_values() {
+    invariant if cover_all(old bands) {
+      have_new_values(bands, old bands, values[..position], first_new)
     }
 
-  claim if is_valid { have_positions_for(bands, old bands, values) }
-
-  first = counts.distinct_values() - homes.size
-  var fullest = 0
-  for at, home in homes {
-    invariant if is_valid { have_positions_for(bands, old bands, values[..first + at]) }
-
-    bands[home].positions.push(u32(first + at))
-    if bands[home].positions.size > bands[fullest].positions.size { fullest = home }
+    at = find_band(bands, counts.at(position).value)
+    bands[at].total += 1
+    bands[at].positions.push(u32(position))
+    if bands[at].positions.size > bands[fullest].positions.size { fullest = at }
   }
 
   fullest
 }
 
-fn Bands.find(self, value: u64) -> Int {
-  claim is_home(@in_order, result, value)
+fn find_band(bands: [Band], value: u64) -> Int {
+  claim if cover_all(bands) {
+    0 <= result < bands.size and bands[result].least <= value <= bands[result].greatest
+  }
 
-  @in_order.partition_point(band => band.greatest < value)
+  bands.partition_point(band => band.greatest < value)
 }
 
+fn Bands.is_full(self, at: Int, band_limit: BandLimit) -> Bool {
+  @in_order[at].positions.size >= max(band_limit, size_ratio * @in_order.size)
+}
+
+// Cuts a band in two, halfway between the least and the greatest of its values.
 fn Bands.split(edit self, at: Int) {
   claim identical(@counts, old @counts) and @waiting == old @waiting
 
@@ -202,7 +178,7 @@ fn Band.frequencies(self, counts: Counts) -> List<Frequency> {
 pub fn Bands.around_limit(self, limit: u64) -> Excerpt {
   claim result.up_to(limit) == @up_to(limit)
 
-  at = @find(limit)
+  at = find_band(@in_order, limit)
   proof totals_add_up(self, at)
   @excerpt(at, counted: @in_order[..at].sum(band => band.total))
 }

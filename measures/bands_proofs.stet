@@ -15,46 +15,32 @@ spec fn cover_all(bands: [Band]) -> Bool {
 }
 
 spec fn is_band(band: Band, frequencies: [Frequency]) -> Bool {
-  band.positions == positions_in(values_of(frequencies), band.least, band.greatest)
+  has_positions(band, values_of(frequencies))
     and band.total == total_between(frequencies, band.least, band.greatest)
 }
 
-// Each of these two says how one field of the bands has changed, and that the rest haven't.
-spec fn have_totals_for(bands: [Band], before: [Band], added: [u64]) -> Bool {
+// These two say how the bands have changed, and that their ranges haven't.
+spec fn have_repeats(bands: [Band], before: [Band], repeats: [u64]) -> Bool {
   bands.size == before.size and every at, band in bands {
-    band.least == before[at].least
-      and band.greatest == before[at].greatest
-      and band.positions == before[at].positions
-      and band.total
-        == before[at].total + up_to(added, band.greatest) - up_to(added, band.least - 1)
+    has_gained(band, before[at], repeats) and band.positions == before[at].positions
   }
 }
 
-spec fn have_positions_for(bands: [Band], before: [Band], values: [u64]) -> Bool {
-  bands.size == before.size and every at, band in bands {
-    band.least == before[at].least
-      and band.greatest == before[at].greatest
-      and band.total == before[at].total
-      and band.positions == positions_in(values, band.least, band.greatest)
+spec fn have_new_values(bands: [Band], before: [Band], values: [u64], first_new: Int) -> Bool {
+  0 <= first_new <= values.size and bands.size == before.size and every at, band in bands {
+    has_gained(band, before[at], values[first_new..])
+      and if has_positions(before[at], values[..first_new]) { has_positions(band, values) }
   }
 }
 
-spec fn is_home(bands: [Band], at: Int, value: u64) -> Bool {
-  0 <= at < bands.size and bands[at].least <= value <= bands[at].greatest
+spec fn has_gained(band: Band, before: Band, added: [u64]) -> Bool {
+  band.least == before.least
+    and band.greatest == before.greatest
+    and band.total == before.total + up_to(added, band.greatest) - up_to(added, band.least - 1)
 }
 
-// The values are those from before, and then those at these places in the batch.
-spec fn has_gained(
-  frequencies: [Frequency],
-  before: [Frequency],
-  batch: [u64],
-  places: [Int],
-) -> Bool {
-  frequencies.size == before.size + places.size
-    and (every at, seen in before { frequencies[at].value == seen.value })
-    and every at, place in places {
-      0 <= place < batch.size and frequencies[before.size + at].value == batch[place]
-    }
+spec fn has_positions(band: Band, values: [u64]) -> Bool {
+  band.positions == positions_in(values, band.least, band.greatest)
 }
 
 spec fn total_between(frequencies: [Frequency], least: Int, greatest: Int) -> Int {

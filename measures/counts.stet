@@ -12,7 +12,8 @@ pub fn Counts.new() -> Counts {
   Counts { by_value: Map() }
 }
 
-pub fn Counts.add(edit self, value: u64) {
+// A call for each value would leave the processor fewer of a batch's lookups to overlap.
+pub inline fn Counts.add(edit self, value: u64) {
   spec before = (old self).frequencies()
 
   claim values_of(@frequencies()) == values_of(before)
@@ -22,6 +23,29 @@ pub fn Counts.add(edit self, value: u64) {
   }
 
   @by_value.get_or_insert(value, 0) += 1
+}
+
+// Returns the values that had been counted before, even if that was earlier in the batch. Each of
+// the others has taken the next position.
+pub fn Counts.add_all(edit self, batch: [u64]) -> List<u64> {
+  spec before = (old self).frequencies()
+
+  claim have_counted(@frequencies(), before, batch, result)
+
+  var repeats = List<u64>()
+  repeats.reserve(batch.size)
+  for done, value in batch {
+    invariant have_counted(@frequencies(), before, batch[..done], repeats)
+
+    spec new_values = values_of(@frequencies())[before.size..]
+    known = @distinct_values()
+    @add(value)
+    if @distinct_values() == known { repeats.push(value) }
+    prove values_of(@frequencies())[before.size..]
+      == if @distinct_values() == known { new_values } else { new_values + [value] }
+  }
+
+  repeats
 }
 
 pub fn Counts.distinct_values(self) -> Size { @by_value.size }
@@ -45,4 +69,23 @@ pub spec fn values_of(frequencies: [Frequency]) -> [u64] { frequencies.map(seen 
 
 pub spec fn total_up_to(frequencies: [Frequency], limit: Int) -> Int {
   frequencies.sum(seen => if seen.value <= limit { seen.count } else { 0 })
+}
+
+pub spec fn up_to(values: [u64], limit: Int) -> Int { values.count(value => value <= limit) }
+
+// The batch is in the totals, and each of its values is either a repeat or at a new position.
+pub spec fn have_counted(
+  now: [Frequency],
+  before: [Frequency],
+  batch: [u64],
+  repeats: [u64],
+) -> Bool {
+  now.size >= before.size
+    and values_of(now)[..before.size] == values_of(before)
+    and (every limit: i128 {
+      total_up_to(now, limit) == total_up_to(before, limit) + up_to(batch, limit)
+    })
+    and every limit: i128 {
+      up_to(batch, limit) == up_to(repeats, limit) + up_to(values_of(now)[before.size..], limit)
+    }
 }

@@ -1,7 +1,8 @@
 // Counts latenesses, in ticks, and finds the delay that would have caught a share of them. A
 // lateness is a u64, which holds the distance between any two Ints.
+import ./counts { up_to }
 import ./share { Share, items_in, makes_up }
-import ./tally { Tally, up_to }
+import ./tally { Tally }
 
 pub type Resolution = u64 where it >= 1
 

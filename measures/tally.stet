@@ -1,7 +1,7 @@
 // Counts how often each value has been seen, so its memory grows with the number of distinct
 // values.
 import ./bands { BandLimit, Bands }
-import ./counts { Counts, total_up_to }
+import ./counts { Counts, total_up_to, up_to }
 import ./excerpt { Excerpt }
 
 pub type Tally {
@@ -18,8 +18,6 @@ pub type Tally {
 // The counts aren't put in bands until they'd fill one, since a meter can have a great many small
 // tallies.
 type Store = plain(Counts) | banded(Bands)
-
-pub spec fn up_to(values: [u64], limit: Int) -> Int { values.count(value => value <= limit) }
 
 pub fn Tally.new(band_limit: BandLimit = 512) -> Tally {
   claim result.values.size == 0
