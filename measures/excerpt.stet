@@ -19,29 +19,32 @@ pub spec fn Excerpt.reaches_at(self, needed: Int, limit: Int) -> Bool {
 
 // Returns the limit at which the count reaches `needed`. Each pass drops the frequencies that it
 // rules out, so the passes get shorter.
-pub fn Excerpt.smallest_limit(self, needed: Int) -> u64 {
-  spec reaches = @below < needed <= @up_to(u64.max_value())
+pub fn Excerpt.smallest_limit(take self, needed: Int) -> u64 {
+  spec whole = old self
+  spec reaches = whole.below < needed <= whole.up_to(u64.max_value())
 
-  claim if reaches { @reaches_at(needed, result) }
+  claim if reaches { whole.reaches_at(needed, result) }
 
-  var rest = copy self
   var (low, high) = extent(@frequencies)
   while low < high {
     // `high` is always enough, and nothing below `low` is.
-    invariant if reaches { low <= high and @up_to(low - 1) < needed <= @up_to(high) }
     invariant if reaches {
-      every limit in low..=high { rest.up_to(limit) == @up_to(limit) }
+      low <= high and whole.up_to(low - 1) < needed <= whole.up_to(high)
+    }
+
+    invariant if reaches {
+      every limit in low..=high { @up_to(limit) == whole.up_to(limit) }
     }
 
     middle = low + (high - low) / 2
-    count = rest.count_up_to(middle)
+    count = @count_up_to(middle)
     if count >= needed {
       high = middle
-      rest.frequencies.retain(seen => seen.value <= middle)
+      @frequencies.retain(seen => seen.value <= middle)
     } else {
       low = middle + 1
-      rest.frequencies.retain(seen => seen.value > middle)
-      rest.below = count
+      @frequencies.retain(seen => seen.value > middle)
+      @below = count
     }
   }
 
