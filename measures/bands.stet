@@ -11,10 +11,17 @@ import ./excerpt { Excerpt, extent }
 // No band is split until it has at least this many distinct values.
 pub type BandLimit = Size where it >= 2
 
-// Nor is one split until it has this many for each band that there is. So both the bands' number
-// and their size grow as the square root of the values. A greater ratio favors adding over asking.
+// A question reads a whole band several times, so with 4,096, asking after every item took four
+// times as long. Going lower gained next to nothing, and gives more small tallies an index to keep.
+pub const default_band_limit = 512
+
+// Nor is a band split until it has this many values for each band that there is. So both the bands'
+// number and their size grow as the square root of the values. A greater ratio favors adding over
+// asking.
 const size_ratio = 8
 
+// Without batches, adding took up to twice as long. But each question reads all the values that are
+// waiting, so a batch should stay well short of a band.
 const largest_batch = 128
 
 // Each value that has been added is either in `counts` or in `waiting`.

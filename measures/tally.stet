@@ -1,6 +1,6 @@
 // Counts how often each value has been seen, so its memory grows with the number of distinct
 // values.
-import ./bands { BandLimit, Bands }
+import ./bands { BandLimit, Bands, default_band_limit }
 import ./counts { Counts, total_up_to, up_to }
 import ./excerpt { Excerpt }
 
@@ -19,7 +19,8 @@ pub type Tally {
 // tallies.
 type Store = plain(Counts) | banded(Bands)
 
-pub fn Tally.new(band_limit: BandLimit = 512) -> Tally {
+// Tests pass a small limit, so that a few values are enough to fill many bands.
+pub fn Tally.new(band_limit: BandLimit = default_band_limit) -> Tally {
   claim result.values.size == 0
 
   Tally { band_limit }
