@@ -1,4 +1,4 @@
-import ./tests/model { SmallSize }
+import ./test/model { SmallSize }
 
 fn both(span: u64, unit: u64) -> (Text, Text) {
   ("{count<Int>(span, unit, :nearest)}", "{count<Int>(span, unit, :up)}")
