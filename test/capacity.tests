@@ -1,4 +1,5 @@
-import disorder { Count, Fraction, KeyMeter, Share }
+import disorder { Count, KeyMeter, Share }
+import ./feeds { share_of }
 import ./model { Percent, SmallKey, SmallSize }
 
 fn capacity_for(keys: [Int], share: Share, window: Size = 100) -> Count {
@@ -30,7 +31,7 @@ test "a real buffer needs that capacity" (
   window: SmallSize,
 ) {
   keys = stream.map(key => Int(key))
-  capacity = capacity_for(keys, Fraction.units(percent * 10_000_000), window)
+  capacity = capacity_for(keys, share_of(percent), window)
 
   for smaller in 0..capacity.lower_bound() { expect not would_do(keys, smaller, percent) }
   match capacity {
@@ -44,7 +45,7 @@ test "a capacity is exact just when the items that are known to fit make up the 
   window = each(1..=3)
   truth = model.displacements(keys)
   for percent in [40, 60, 80, 100] {
-    capacity = capacity_for(keys, Fraction.units(percent * 10_000_000), window)
+    capacity = capacity_for(keys, share_of(percent), window)
     known_to_fit = List.filled_by(keys.size, at => at).count(at => {
       truth[at] <= capacity.lower_bound() and not model.reaches_beyond(keys, at, window)
     })

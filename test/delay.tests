@@ -1,4 +1,5 @@
-import disorder { Fraction, Share, Suggestion, TimeMeter }
+import disorder { Share, Suggestion, TimeMeter }
+import ./feeds { meter_of_times, share_of }
 import ./model { Percent, SmallKey, SmallSize }
 
 // The window is tiny, since a delay mustn't depend on it.
@@ -7,8 +8,6 @@ fn suggest(times: [Int], share: Share, resolution: u64 = 0) -> Suggestion<Int> {
   for time in times { meter.add(time) }
   meter.suggest(share)
 }
-
-fn share_of(percent: Percent) -> Share { Fraction.units(percent * 10_000_000) }
 
 expect suggest([], 1)
   == Suggestion<Int> { share: 1, delay: 0, caught: 0, items: 0, capacity: :exactly(0) }
@@ -27,8 +26,7 @@ test "timestamps may be any distance apart" {
 }
 
 test "a copy of a meter goes on by itself" {
-  var first = TimeMeter<Int>.new()
-  for time in [10, 20, 17] { first.add(time) }
+  first = meter_of_times([10, 20, 17])
   var second = copy first
   second.add(11)
 
@@ -39,9 +37,7 @@ test "a copy of a meter goes on by itself" {
 }
 
 test "a timestamp far in the future sets the delay, and takes one place in a buffer" {
-  var meter = TimeMeter<Int>.new()
-  for time in [1_000_000_000_000, 1, 2, 3] { meter.add(time) }
-  half = meter.suggest(0.5)
+  half = meter_of_times([1_000_000_000_000, 1, 2, 3]).suggest(0.5)
   expect half.delay == 999_999_999_997 and half.caught == 2 and half.items == 4
   expect half.capacity == :exactly(1)
 }

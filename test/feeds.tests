@@ -1,5 +1,5 @@
-// Feeds with several sources, for the tests that measure and report on them.
-import disorder { Fraction, Share, TimeMeter }
+// Makes the feeds, meters and shares that the tests have in common.
+import disorder { Fraction, Share, TimeMeter, Timestamp }
 import ./model { Arrival, Percent, SmallKey }
 
 pub const fast_clock = "a:10 b:110 a:11 b:111 a:12 b:112"
@@ -38,6 +38,12 @@ pub fn meter_of(
 ) -> TimeMeter<Int> {
   var meter = TimeMeter<Int>.new(window, examples, resolution)
   for item in feed { meter.add(item.time, source: item.source) }
+  meter
+}
+
+pub fn meter_of_times<T: Timestamp>(times: [T], resolution: T.Span = 0) -> TimeMeter<T> {
+  var meter = TimeMeter<T>.new(resolution: resolution)
+  for time in times { meter.add(time) }
   meter
 }
 

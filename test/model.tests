@@ -169,6 +169,29 @@ pub fn admitted_with_delay(feed: [Arrival], delay: u64) -> List<Arrival> {
   admitted
 }
 
+// Plays each source through a real buffer of its own, and returns how many items came out.
+pub fn caught_when_split(feed: [Arrival], delay: u64) -> Int {
+  sources(feed).sum(name => released_with_delay(times_from(feed, name), delay).size)
+}
+
+// These four say whether real buffers with this delay catch the share.
+pub fn one_buffer_catches(feed: [Arrival], delay: u64, percent: Percent) -> Bool {
+  is_enough(admitted_with_delay(feed, delay).size, percent, feed.size)
+}
+
+pub fn catches_source(feed: [Arrival], name: Str, delay: u64, percent: Percent) -> Bool {
+  caught = times_from(admitted_with_delay(feed, delay), name).size
+  is_enough(caught, percent, times_from(feed, name).size)
+}
+
+pub fn catches_every_source(feed: [Arrival], delay: u64, percent: Percent) -> Bool {
+  sources(feed).all(name => catches_source(feed, name, delay, percent))
+}
+
+pub fn split_buffers_catch(feed: [Arrival], delay: u64, percent: Percent) -> Bool {
+  is_enough(caught_when_split(feed, delay), percent, feed.size)
+}
+
 pub fn most_ahead(feed: [Arrival]) -> (Text, Int)? {
   var most: (Text, Int)? = none
   for name in sources(feed) {

@@ -1,4 +1,4 @@
-import disorder { Count, Fraction, Item, KeyMeter, Profile, RunCounts, TimeMeter }
+import disorder { Count, Item, KeyMeter, Profile, RunCounts, TimeMeter }
 import ./feeds { SmallSource, fast_clock, meter_of, read_feed, share_of, small_feed, ties }
 import ./model { Arrival, Percent, SmallKey, SmallSize }
 
@@ -143,7 +143,7 @@ test "a report gives the figures that the meter does" (
     keys.add(key)
   }
 
-  share = Fraction.units(percent * 10_000_000)
+  share = share_of(percent)
   suggestion = times.suggest(share)
   capacity = capacity_line(suggestion.capacity)
   displaced = keys.most_displaced().map(example => {
@@ -157,9 +157,7 @@ test "a report gives the figures that the meter does" (
 
   of_times = times.report(share)
   caught = "{suggestion.caught.with_commas()} of {stream.size.with_noun("item")}"
-  spread = [50, 90, 99, 100].map(part => {
-    "{part}% within {times.suggest(Fraction.units(part * 10_000_000)).delay}"
-  })
+  spread = [50, 90, 99, 100].map(part => { "{part}% within {times.suggest(share_of(part)).delay}" })
 
   expect section(of_times, "Profile:")
     == profile_lines(times.profile()) + ["lateness: {spread.join(", ")}"]

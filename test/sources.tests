@@ -136,22 +136,6 @@ test "they agree for any names" (feed: List<Arrival>, percent: Percent) {
   compare_with_model(feed, percent, 1, 1)
 }
 
-fn is_fair(feed: [Arrival], delay: u64, percent: Percent) -> Bool {
-  admitted = model.admitted_with_delay(feed, delay)
-  model.sources(feed).all(name => {
-    model.is_enough(
-      model.times_from(admitted, name).size,
-      percent,
-      model.times_from(feed, name).size,
-    )
-  })
-}
-
-fn caught_when_split(feed: [Arrival], delay: u64) -> Int {
-  model.sources(feed)
-    .sum(name => model.released_with_delay(model.times_from(feed, name), delay).size)
-}
-
 test "in real buffers, the fair and split delays are enough, and a step less isn't" (
   items: List<(SmallSource, SmallKey)>,
   percent: Percent,
@@ -162,17 +146,16 @@ test "in real buffers, the fair and split delays are enough, and a step less isn
   found = meter.by_source(share_of(percent))
   expect found.split.delay <= meter.suggest(share_of(percent)).delay <= found.fair.delay
 
-  expect is_fair(feed, found.fair.delay, percent)
+  expect model.catches_every_source(feed, found.fair.delay, percent)
   expect model.admitted_with_delay(feed, found.fair.delay).size == found.fair.caught
   if found.fair.delay > 0 {
-    expect not is_fair(feed, (found.fair.delay - 1).round_down(step), percent)
+    expect not model.catches_every_source(feed, (found.fair.delay - 1).round_down(step), percent)
   }
 
-  expect caught_when_split(feed, found.split.delay) == found.split.caught
+  expect model.caught_when_split(feed, found.split.delay) == found.split.caught
   expect model.is_enough(found.split.caught, percent, feed.size)
   if found.split.delay > 0 {
-    caught = caught_when_split(feed, (found.split.delay - 1).round_down(step))
-    expect not model.is_enough(caught, percent, feed.size)
+    expect not model.split_buffers_catch(feed, (found.split.delay - 1).round_down(step), percent)
   }
 }
 

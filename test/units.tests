@@ -1,15 +1,9 @@
 // Asks for reports in a unit of the caller's choice.
 import disorder { TimeMeter }
-import ./feeds { SmallSource, meter_of, read_feed, share_of, small_feed, wide_feed }
+import ./feeds { SmallSource, meter_of, meter_of_times, read_feed, share_of, small_feed, wide_feed }
 import ./model { Arrival, Percent, SmallKey, SmallSize }
 
 const readings: List<Int> = [10_000, 20_000, 18_600, 18_000, 17_500, 30_000]
-
-fn meter_of_ints(times: [Int], resolution: u64 = 0) -> TimeMeter<Int> {
-  var meter = TimeMeter<Int>.new(resolution: resolution)
-  for time in times { meter.add(time) }
-  meter
-}
 
 fn unit_line(unit: Str) -> Text {
   "Latenesses and delays are in units of {unit}. Counts go by their values before converting.\n"
@@ -24,7 +18,7 @@ fn figures_after(report: Str, marker: Str) -> List<Text> {
 }
 
 test "a report in a unit" {
-  meter = meter_of_ints(readings, resolution: each(0, 2000))
+  meter = meter_of_times(readings, resolution: each(0, 2000))
   expect meter.report(0.8, unit: 1000) == """
     Latenesses and delays are in units of 1000. Counts go by their values before converting.
     Profile:
@@ -51,8 +45,7 @@ test "a report in a unit" {
 }
 
 test "each report from one meter has its own unit" {
-  var meter = TimeMeter<Moment>.new()
-  for ms in readings { meter.add(Moment.from_ms(ms)) }
+  meter = meter_of_times(readings.map(ms => Moment.from_ms(ms)))
   plain = meter.report(0.8)
 
   seconds = meter.report(0.8, unit: 1s)
@@ -71,7 +64,7 @@ test "each report from one meter has its own unit" {
 }
 
 test "items that round to 0 are still late, and keep their order" {
-  report = meter_of_ints([1000, 900, 800, 0, 2000, 3000]).report(1, unit: 1000)
+  report = meter_of_times([1000, 900, 800, 0, 2000, 3000]).report(1, unit: 1000)
   expect report.contains("""
     Most late:
       #3 (0) is 1 behind #0 (1000)
@@ -98,7 +91,7 @@ test "the section on sources is in the unit too" {
 }
 
 test "the greatest lateness and the greatest unit" {
-  meter = meter_of_ints([Int.max_value(), Int.min_value()])
+  meter = meter_of_times([Int.max_value(), Int.min_value()])
   expect figures_after(meter.report(1, unit: 1), "delay: ") == ["18446744073709551615"]
   expect figures_after(meter.report(1, unit: u64.max_value()), "delay: ") == ["1"]
   expect figures_after(meter.report(0.5, unit: 2), "delay: ") == ["0"]
@@ -140,7 +133,7 @@ test "a wait is only rounded up if it isn't a whole number of units" {
 }
 
 test "a delay's count goes by its value before converting" {
-  report = meter_of_ints([1000, 900, 800]).report(0.5, unit: 1000)
+  report = meter_of_times([1000, 900, 800]).report(0.5, unit: 1000)
   expect report.contains("delay: 1, which catches 2 of 3 items")
 }
 
@@ -191,25 +184,6 @@ test "so it does for timestamps and units of any size" (
   expect meter.report(share, unit) == convert_by_hand(meter.report(share), unit)
 }
 
-fn one_buffer_catches(feed: [Arrival], delay: u64, percent: Percent) -> Bool {
-  model.is_enough(model.admitted_with_delay(feed, delay).size, percent, feed.size)
-}
-
-fn catches_source(feed: [Arrival], name: Str, delay: u64, percent: Percent) -> Bool {
-  caught = model.times_from(model.admitted_with_delay(feed, delay), name).size
-  model.is_enough(caught, percent, model.times_from(feed, name).size)
-}
-
-fn catches_every_source(feed: [Arrival], delay: u64, percent: Percent) -> Bool {
-  model.sources(feed).all(name => catches_source(feed, name, delay, percent))
-}
-
-fn split_buffers_catch(feed: [Arrival], delay: u64, percent: Percent) -> Bool {
-  streams = model.sources(feed).map(name => model.times_from(feed, name))
-  caught = streams.sum(times => model.released_with_delay(times, delay).size)
-  model.is_enough(caught, percent, feed.size)
-}
-
 fn is_fewest_units(figure: Str, unit: u64, will_do: fn(u64) -> Bool) -> Bool {
   delay = to_ticks(figure) * unit
   will_do(delay) and (delay == 0 or not will_do(delay - unit))
@@ -225,15 +199,15 @@ test "real buffers catch the share with each wait in a report, and not with a un
   report = meter.report(share_of(percent), unit)
   for part in [50, 90, 99, 100] {
     figure = figures_after(report, " {part}% within ")[0]
-    expect is_fewest_units(figure, unit, delay => one_buffer_catches(feed, delay, part))
+    expect is_fewest_units(figure, unit, delay => model.one_buffer_catches(feed, delay, part))
   }
 
   delays = figures_after(report, "delay: ")
-  expect is_fewest_units(delays[0], unit, delay => one_buffer_catches(feed, delay, percent))
+  expect is_fewest_units(delays[0], unit, delay => model.one_buffer_catches(feed, delay, percent))
   if model.sources(feed).size < 2 { return }
 
-  expect is_fewest_units(delays[1], unit, delay => catches_every_source(feed, delay, percent))
-  expect is_fewest_units(delays[2], unit, delay => split_buffers_catch(feed, delay, percent))
+  expect is_fewest_units(delays[1], unit, delay => model.catches_every_source(feed, delay, percent))
+  expect is_fewest_units(delays[2], unit, delay => model.split_buffers_catch(feed, delay, percent))
 
   (needed, alone) = (figures_after(report, " needed "), figures_after(report, " alone "))
   for at, row in meter.by_source(share_of(percent)).rows {
@@ -241,8 +215,8 @@ test "real buffers catch the share with each wait in a report, and not with a un
     expect is_fewest_units(
       needed[at],
       unit,
-      delay => catches_source(feed, row.name, delay, percent),
+      delay => model.catches_source(feed, row.name, delay, percent),
     )
-    expect is_fewest_units(alone[at], unit, delay => one_buffer_catches(own, delay, percent))
+    expect is_fewest_units(alone[at], unit, delay => model.one_buffer_catches(own, delay, percent))
   }
 }
