@@ -1,21 +1,11 @@
 // Gives meters resolutions that may not be a whole number of their timestamps' ticks.
 import disorder { Share, TimeMeter, Timestamp }
-import ./feeds { SmallSource, meter_of, share_of }
+import ./feeds { SmallSource, meter_of, meter_of_times, share_of }
 import ./model { Arrival, Percent }
-
-data Frame { number: u16 }
-Frame is Ordered
-
-Frame is Timestamp {
-  fn ticks(self) -> Int { @number }
-  fn span_of(ticks: u64) -> Duration { 40ms * Int(ticks) }
-  fn ticks_in(span: Duration) -> u64 { u64(span / 40ms) }
-}
+import ./stamps { BegunFrame, FloatFrame, Frame, Thirtieth }
 
 fn meter_of_frames(numbers: [u16], resolution: Duration) -> TimeMeter<Frame> {
-  var meter = TimeMeter<Frame>.new(resolution: resolution)
-  for number in numbers { meter.add(Frame { number }) }
-  meter
+  meter_of_times(numbers.map(number => Frame { number }), resolution)
 }
 
 // Returns the three delays, and then each source's needed and alone.
@@ -39,25 +29,6 @@ test "a resolution of whole ticks rounds up, and any other leaves delays exact" 
 
   all = meter_of_frames([100, 97, 0, 101], 700ms).suggest(1)
   expect all.delay == 4s and all.caught == 4
-}
-
-// These two are frames of 40ms as well. The first counts a part of a tick as a whole one, and the
-// second has spans that can be a hair off, as with 1.4000000000000001 for 35 frames.
-data BegunFrame { number: u8 }
-data FloatFrame { number: u8 }
-BegunFrame is Ordered
-FloatFrame is Ordered
-
-BegunFrame is Timestamp {
-  fn ticks(self) -> Int { @number }
-  fn span_of(ticks: u64) -> u64 { 40 * ticks }
-  fn ticks_in(span: u64) -> u64 { span.ceil_div(40) }
-}
-
-FloatFrame is Timestamp {
-  fn ticks(self) -> Int { @number }
-  fn span_of(ticks: u64) -> F64 { F64(ticks) * 0.04 }
-  fn ticks_in(span: F64) -> u64 { u64((span / 0.04).round().to_int_clamped(0, 255)) }
 }
 
 fn waits_in_ms<T: Timestamp>(
@@ -101,26 +72,18 @@ test "whole ticks are whole even if their float is a hair off, or no timestamps 
   compare_with_milliseconds(items, 0.75, each(1400, 40 * 256, 3_600_000))
 }
 
-// There are 30 of these in a second, so most of its spans are rounded.
-data Thirtieth { number: u8 }
-Thirtieth is Ordered
-
-Thirtieth is Timestamp {
-  fn ticks(self) -> Int { @number }
-  fn span_of(ticks: u64) -> Duration { 1s * Int(ticks) / 30 }
-  fn ticks_in(span: Duration) -> u64 { u64((span * 30 + 500ms) / 1s) }
+fn meter_of_thirtieths(numbers: [u8], resolution: Duration) -> TimeMeter<Thirtieth> {
+  meter_of_times(numbers.map(number => Thirtieth { number }), resolution)
 }
 
 test "a resolution can be whole ticks even if one tick's span is rounded" {
   (resolution, delay) = each((500ms, 500ms), (250ms, 100ms))
-  var meter = TimeMeter<Thirtieth>.new(resolution: resolution)
-  for number in [100, 97, 0, 101] { meter.add(Thirtieth { number: u8(number) }) }
+  meter = meter_of_thirtieths([100, 97, 0, 101], resolution)
   expect meter.suggest(0.75).delay == delay
 }
 
 test "a rounded span stands for its ticks, though their multiples drift from its own" {
-  var meter = TimeMeter<Thirtieth>.new(resolution: 66666us)
-  for number in [100, 97, 0, 101] { meter.add(Thirtieth { number: u8(number) }) }
+  meter = meter_of_thirtieths([100, 97, 0, 101], 66666us)
   most = meter.suggest(0.75)
   expect most.delay == 133333us and most.caught == 3 and most.items == 4
 }

@@ -2,30 +2,17 @@
 import disorder { Share, TimeMeter, Timestamp }
 import sim
 import tasks
-import ./model { SmallKey, SmallSize }
-
-// With so few frames in a second, generated streams have ties.
-const frames_per_second = 3
-
-type Frame = Int where 0 <= it < frames_per_second
-type Frames = distinct Int
-
-data Timecode { second: SmallKey, frame: Frame }
-Timecode is Ordered
-
-Timecode is Timestamp {
-  fn ticks(self) -> Int { @second * frames_per_second + @frame }
-  fn span_of(ticks: u64) -> Frames { Frames(Int(ticks)) }
-
-  // This accepts a negative span, so that only the meter can refuse one.
-  fn ticks_in(span: Frames) -> u64 { u64(Int(span).abs()) }
+import ./model { SmallSize }
+import ./stamps {
+  Day, Era, F32Milli, F64Milli, FloatSecond, FrameCount, Micros, Seconds, Timecode, WideSecond,
+  WrappedFloatMilli, WrappedIntMilli,
 }
 
 test "a late Timecode is reported in the caller's own types" {
   var meter = TimeMeter<Timecode>.new()
   meter.add(Timecode { second: 2, frame: 0 })
-  expect meter.add(Timecode { second: 0, frame: 2 }) == Frames(4)
-  expect meter.suggest(1).delay == Frames(4)
+  expect meter.add(Timecode { second: 0, frame: 2 }) == FrameCount(4)
+  expect meter.suggest(1).delay == FrameCount(4)
   expect meter.most_late().map(late => late.behind.key) == [Timecode { second: 2, frame: 0 }]
   expect meter.report(1).contains("delay: 4, which catches 2 of 2 items")
 }
@@ -36,7 +23,7 @@ test "Timecodes are measured as their ticks are" (
   resolution: SmallSize,
   share: Share,
 ) {
-  var own = TimeMeter<Timecode>.new(window, resolution: Frames(resolution))
+  var own = TimeMeter<Timecode>.new(window, resolution: FrameCount(resolution))
   var ints = TimeMeter<Int>.new(window, resolution: u64(resolution))
   for code in codes { expect Int(own.add(code)) == Int(ints.add(code.ticks())) }
 
@@ -55,8 +42,8 @@ test "a source's delays are in the caller's own type" {
   }
 
   found = meter.by_source(1)
-  expect found.rows[0].needed == Frames(9) and found.rows[0].alone == Frames(3)
-  expect found.fair.delay == Frames(9) and found.split.delay == Frames(3)
+  expect found.rows[0].needed == FrameCount(9) and found.rows[0].alone == FrameCount(3)
+  expect found.fair.delay == FrameCount(9) and found.split.delay == FrameCount(3)
 }
 
 fn accepts<T: Timestamp>(resolution: T.Span) -> Bool {
@@ -93,17 +80,9 @@ fn shows(report: Str, lateness: Str, delay: Str) -> Bool {
 }
 
 test "a unit is in the caller's own type" {
-  report = report_on(Timecode { second: 2, frame: 0 }, Timecode { second: 0, frame: 2 }, Frames(3))
+  report =
+    report_on(Timecode { second: 2, frame: 0 }, Timecode { second: 0, frame: 2 }, FrameCount(3))
   expect report.contains("units of 3.") and shows(report, lateness: "1", delay: "2")
-}
-
-data Day { number: u16 }
-Day is Ordered
-
-Day is Timestamp {
-  fn ticks(self) -> Int { @number }
-  fn span_of(ticks: u64) -> Duration { 24h * Int(ticks) }
-  fn ticks_in(span: Duration) -> u64 { u64(span / 24h) }
 }
 
 test "a unit needn't be a whole number of ticks" {
@@ -112,32 +91,11 @@ test "a unit needn't be a whole number of ticks" {
   expect shows(report_on(first, second, 36h), lateness: "3", delay: "4")
 }
 
-// Its spans are in attoseconds.
-data Second { number: u16 }
-Second is Ordered
-
-const attoseconds_per_second: i128 = 1_000_000_000_000_000_000
-
-Second is Timestamp {
-  fn ticks(self) -> Int { @number }
-  fn span_of(ticks: u64) -> i128 { attoseconds_per_second * ticks }
-  fn ticks_in(span: i128) -> u64 { u64(span / attoseconds_per_second) }
-}
-
 test "neither a figure nor a unit's ticks need fit in 64 bits" {
-  (first, second) = (Second { number: 50 }, Second { number: 0 })
+  (first, second) = (WideSecond { number: 50 }, WideSecond { number: 0 })
   figure = "50" + "0".repeat(18)
   expect shows(report_on(first, second, 1), lateness: figure, delay: figure)
   expect shows(report_on(first, second, i128.max_value()), lateness: "0", delay: "1")
-}
-
-data Era { is_later: Bool }
-Era is Ordered
-
-Era is Timestamp {
-  fn ticks(self) -> Int { Int(@is_later) }
-  fn span_of(ticks: u64) -> i128 { i128.max_value() * ticks }
-  fn ticks_in(span: i128) -> u64 { u64(span / i128.max_value()) }
 }
 
 test "the widest span can be counted in the least unit" {
@@ -145,17 +103,8 @@ test "the widest span can be counted in the least unit" {
   expect shows(report, lateness: "{i128.max_value()}", delay: "{i128.max_value()}")
 }
 
-data Beat { number: u8 }
-Beat is Ordered
-
-Beat is Timestamp {
-  fn ticks(self) -> Int { @number }
-  fn span_of(ticks: u64) -> F64 { F64(ticks) }
-  fn ticks_in(span: F64) -> u64 { u64(span.to_int_clamped(0, 255)) }
-}
-
 test "a unit can be a float" {
-  (first, second) = (Beat { number: 1 }, Beat { number: 0 })
+  (first, second) = (FloatSecond { number: 1 }, FloatSecond { number: 0 })
   expect shows(report_on(first, second, 0.75), lateness: "1", delay: "2")
   expect shows(report_on(first, second, 0.001), lateness: "1000", delay: "1000")
   expect shows(report_on(first, second, F64.infinity()), lateness: "0", delay: "1")
@@ -165,22 +114,8 @@ test "a unit can be a float" {
   expect shows(report_on(first, second, F64.from_bits(1)), lateness: figure, delay: figure)
 }
 
-// Its spans are in seconds.
-data Millisecond { number: u32 }
-Millisecond is Ordered
-
-Millisecond is Timestamp {
-  fn ticks(self) -> Int { @number }
-  fn span_of(ticks: u64) -> F64 { F64(ticks) / 1000.0 }
-  fn ticks_in(span: F64) -> u64 { milliseconds_in(span) }
-}
-
-fn milliseconds_in(seconds: F64) -> u64 {
-  u64((seconds * 1000.0).round().to_int_clamped(0, u32.max_value()))
-}
-
 fn report_on_ms(lateness: u32, unit: F64) -> Text {
-  report_on(Millisecond { number: lateness }, Millisecond { number: 0 }, unit)
+  report_on(F64Milli { number: lateness }, F64Milli { number: 0 }, unit)
 }
 
 test "a float that's a hair off its decimal doesn't add a unit, or take a half down" {
@@ -192,7 +127,7 @@ test "a float that's a hair off its decimal doesn't add a unit, or take a half d
 }
 
 test "nor does it for whole spans" {
-  (first, second) = (Beat { number: 3 }, Beat { number: 0 })
+  (first, second) = (FloatSecond { number: 3 }, FloatSecond { number: 0 })
   expect shows(report_on(first, second, 0.6), lateness: "5", delay: "5")
   expect shows(report_on(first, second, 0.3), lateness: "10", delay: "10")
   expect shows(report_on(first, second, 0.000001), lateness: "3000000", delay: "3000000")
@@ -200,45 +135,8 @@ test "nor does it for whole spans" {
 }
 
 test "an error that shows in a float's print counts" {
-  report = report_on(Beat { number: 1 }, Beat { number: 0 }, 1.0 / 3.0)
+  report = report_on(FloatSecond { number: 1 }, FloatSecond { number: 0 }, 1.0 / 3.0)
   expect shows(report, lateness: "3", delay: "4")
-}
-
-// These three count milliseconds too. The last two have spans that don't print as what they hold.
-data Narrow { number: u16 }
-data Wrapped { number: u16 }
-data Whole { number: u16 }
-Narrow is Ordered
-Wrapped is Ordered
-Whole is Ordered
-
-type Seconds = distinct F64
-type Micros = distinct Int
-
-Seconds is Shown {
-  fn text(self) -> Text { "{F64(self).to_fixed(1)}s" }
-}
-
-Micros is Shown {
-  fn text(self) -> Text { (F64(self) / 1e6).to_fixed(1) }
-}
-
-Narrow is Timestamp {
-  fn ticks(self) -> Int { @number }
-  fn span_of(ticks: u64) -> F32 { F32(ticks) / 1000.0 }
-  fn ticks_in(span: F32) -> u64 { milliseconds_in(F64(span)) }
-}
-
-Wrapped is Timestamp {
-  fn ticks(self) -> Int { @number }
-  fn span_of(ticks: u64) -> Seconds { Seconds(F64(ticks) / 1000.0) }
-  fn ticks_in(span: Seconds) -> u64 { milliseconds_in(F64(span)) }
-}
-
-Whole is Timestamp {
-  fn ticks(self) -> Int { @number }
-  fn span_of(ticks: u64) -> Micros { Micros(Int(ticks) * 1000) }
-  fn ticks_in(span: Micros) -> u64 { u64(Int(span) / 1000) }
 }
 
 type UnitDigits = Int where 1 <= it <= 30
@@ -255,9 +153,13 @@ test "with any kind of span, a decimal unit gives the figures that whole numbers
   number = u16(max(Int(halves) * micros / 2000 + each(-1, 0, 1), 1))
   reports = [
     report_on_ms(number, F64(micros) / 1e6),
-    report_on(Narrow { number }, Narrow { number: 0 }, F32(micros) / 1e6),
-    report_on(Wrapped { number }, Wrapped { number: 0 }, Seconds(F64(micros) / 1e6)),
-    report_on(Whole { number }, Whole { number: 0 }, Micros(micros)),
+    report_on(F32Milli { number }, F32Milli { number: 0 }, F32(micros) / 1e6),
+    report_on(
+      WrappedFloatMilli { number },
+      WrappedFloatMilli { number: 0 },
+      Seconds(F64(micros) / 1e6),
+    ),
+    report_on(WrappedIntMilli { number }, WrappedIntMilli { number: 0 }, Micros(micros)),
   ]
 
   lateness = model.nearest_units(u64(number) * 1000, u64(micros))
