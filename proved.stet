@@ -22,6 +22,30 @@ pub data Findings<T: Timestamp> {
   most_displaced: List<Displaced<T>>,
 }
 
+// The meter claims `is_delay_for`, which speaks of latenesses. This is the same rule in terms of
+// timestamps alone, so it doesn't rest on how those are defined. The next two laws follow from it.
+fn suggest<T: Timestamp>(meter: TimeMeter<T>, share: Share) -> Suggestion<T> {
+  spec times = meter.ticks_seen()
+  spec delay = T.ticks_in(result.delay)
+
+  // The delay is enough, and no smaller multiple of the step is.
+  claim if meter.is_valid() { result.caught == caught_by(times, delay) }
+  claim makes_up(result.caught, share, times.size)
+  claim every steps: u64 {
+    if meter.is_valid() and steps * meter.step() < delay {
+      not makes_up(caught_by(times, steps * meter.step()), share, times.size)
+    }
+  }
+
+  // However long the step, nobody waits longer than the latest item needed.
+  claim if meter.is_valid() and delay > 0 { caught_by(times, delay - 1) < times.size }
+
+  // Only a delay that catches every item stops short of a multiple of the step.
+  claim if meter.is_valid() and result.caught < times.size { delay % meter.step() == 0 }
+
+  meter.suggest(share)
+}
+
 pub fn delay_for_ints(times: [Int], share: Share, window: Size) -> u64 {
   claim makes_up(caught_by(times, result), share, times.size)
   claim every shorter: u64 {
@@ -40,7 +64,7 @@ pub fn delay_for_ints(times: [Int], share: Share, window: Size) -> u64 {
     meter.add(time)
   }
 
-  delay = meter.suggest(share).delay
+  delay = suggest(meter, share).delay
   proof all_caught(times, 0)
   delay
 }
@@ -65,7 +89,7 @@ pub fn suggest_for_moments(
 
   var meter = TimeMeter<Moment>.new(resolution: resolution)
   for time in times { meter.add(time) }
-  meter.suggest(share)
+  suggest(meter, share)
 }
 
 // A sorted stream has nothing out of order and needs no buffer, whatever its ties and the window.

@@ -6,12 +6,12 @@ import ./key_meter {
 import ./measures/arrivals { Arrival }
 import ./measures/count { Count }
 import ./measures/findings { Findings, Row, are_findings, waits_at_most }
-import ./measures/lateness { caught_by, lateness_of, latenesses }
+import ./measures/lateness { lateness_of, latenesses }
 import ./measures/profile { Profile, is_profile }
 import ./measures/runs { are_runs }
 import ./measures/share { Share, makes_up }
 import ./measures/sources { Sources }
-import ./measures/spread { Delay, is_delay_for, worst_of }
+import ./measures/spread { Delay, is_delay_for, within, worst_of }
 import ./measures/worst { Worst, are_worst }
 import ./report
 import ./timestamp { Timestamp, is_within_reach }
@@ -177,33 +177,16 @@ pub fn TimeMeter.most_displaced(self) -> List<Displaced<T>> {
 
 // Returns the smallest settings that would have caught this share of the items so far.
 pub fn TimeMeter.suggest(self, share: Share) -> Suggestion<T> {
-  spec seen = @ticks_seen()
-  spec all = latenesses(seen)
+  spec all = latenesses(@ticks_seen())
 
-  // The delay is enough, and no smaller multiple of the resolution is.
-  claim if @is_valid() { result.caught == caught_by(seen, T.ticks_in(result.delay)) }
-  claim makes_up(result.caught, share, seen.size)
-  claim every steps: u64 {
-    if @is_valid() and steps * @step() < T.ticks_in(result.delay) {
-      not makes_up(caught_by(seen, steps * @step()), share, seen.size)
-    }
-  }
-
-  // However coarse the resolution, nobody waits longer than the latest item needed.
-  claim if @is_valid() and T.ticks_in(result.delay) > 0 {
-    caught_by(seen, T.ticks_in(result.delay) - 1) < seen.size
-  }
-
-  // Only a delay that catches every item stops short of a multiple of the resolution.
-  claim if @is_valid() and result.caught < seen.size { T.ticks_in(result.delay) % @step() == 0 }
-
-  // It's the delay that `by_source` counts losses against.
+  // `is_delay_for` is the delay's whole rule. proved.stet says what it means for timestamps.
   claim if @is_valid() {
     is_delay_for(T.ticks_in(result.delay), all, share, @sources.resolution(), worst_of(all))
   }
 
+  claim if @is_valid() { result.caught == within(all, T.ticks_in(result.delay)) }
   claim result.share == share
-  claim if @is_valid() { result.items == seen.size }
+  claim if @is_valid() { result.items == all.size }
   claim if @is_valid() { is_capacity(result.capacity, @seen(), @window_size(), share) }
 
   delay = @sources.feed.delay_for(share)

@@ -1,6 +1,6 @@
 // Follows how far each timestamp trails the greatest one before it, in plain ticks.
-import ./share { Share, makes_up }
-import ./spread { Delay, Resolution, Spread, is_delay_for, within }
+import ./share { Share }
+import ./spread { Delay, Resolution, Spread, within }
 
 pub type Lateness {
   pub readonly greatest_time: Int = Int.min_value(),
@@ -75,17 +75,7 @@ pub fn Lateness.add(edit self, time: Int) -> u64 {
 
 // Returns the smallest delay, to the resolution, that would have caught this share of the items.
 pub fn Lateness.delay_for(self, share: Share) -> Delay {
-  claim is_delay_for(result.ticks, @spread.latenesses, share, @spread.resolution, @spread.worst)
-  claim result.caught == caught_by(@times, result.ticks)
-  claim makes_up(result.caught, share, @times.size)
-  claim every fewer: u64 {
-    if fewer * @spread.resolution < result.ticks {
-      not makes_up(caught_by(@times, fewer * @spread.resolution), share, @times.size)
-    }
-  }
-
-  claim result.ticks == 0 or caught_by(@times, result.ticks - 1) < @times.size
-  claim result.ticks % @spread.resolution == 0 or result.caught == @times.size
+  // Spread.delay_for claims the delay's rule. This adds that a span can hold the delay.
   claim result.ticks == 0
     or any later in @times, earlier in @times { result.ticks <= later - earlier }
 
