@@ -9,15 +9,16 @@ import ./measures/count
 import ./measures/profile
 import ./measures/runs
 import ./measures/share
+import ./results
 import ./time_meter
 import ./timestamp
 
 pub type TimeMeter<T: Timestamp> = time_meter.TimeMeter<T>
-pub type Suggestion<T: Timestamp> = time_meter.Suggestion<T>
-pub type Late<T: Timestamp> = time_meter.Late<T>
-pub type BySource<T: Timestamp> = time_meter.BySource<T>
-pub type SourceRow<T: Timestamp> = time_meter.SourceRow<T>
-pub type Recommendation<T: Timestamp> = time_meter.Recommendation<T>
+pub type Suggestion<T: Timestamp> = results.Suggestion<T>
+pub type Late<T: Timestamp> = results.Late<T>
+pub type BySource<T: Timestamp> = results.BySource<T>
+pub type SourceRow<T: Timestamp> = results.SourceRow<T>
+pub type Recommendation<T: Timestamp> = results.Recommendation<T>
 pub trait Timestamp = timestamp.Timestamp
 
 pub type KeyMeter<K: Ordered + Copy + Owned> = key_meter.KeyMeter<K>

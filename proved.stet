@@ -4,16 +4,18 @@ import big { Nat }
 import ./key_meter { Displaced, KeyMeter, known_displacements }
 import ./measures/arrivals { Arrival, latenesses_from, own_latenesses, times_from, times_of }
 import ./measures/count { Count }
+import ./measures/findings
 import ./measures/lateness { caught_by, lateness_of, latenesses }
 import ./measures/profile { Displacements, Profile, displaced_up_to, displacements }
 import ./measures/runs { Order, RunCounts, never_falls, never_rises }
 import ./measures/share { Share, makes_up }
 import ./measures/spread { within }
 import ./measures/window { greater_keys }
-import ./time_meter { BySource, Late, Suggestion, TimeMeter }
+import ./results { BySource, Late, Suggestion }
+import ./spans
+import ./time_meter { TimeMeter }
 import ./timestamp { Timestamp }
 import ./units { Rounding, is_rounded }
-import ./measures/findings
 
 pub data Findings<T: Timestamp> {
   suggestion: Suggestion<T>,
@@ -303,7 +305,7 @@ pub fn rows_and_suggestion(
 
   meter = meter_with_sources(stream, resolution)
   (found, suggestion) = (meter.by_source(share), meter.suggest(share))
-  spec plain = found.rows.map(row => time_meter.row_in_ticks(row))
+  spec plain = found.rows.map(row => spans.row_in_ticks(row))
   prove meter.ticks_seen() == times_of(stream)
   prove findings.are_losses(plain, stream, suggestion.delay)
   prove every at, row in found.rows {

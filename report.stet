@@ -5,7 +5,8 @@ import ./measures/count { Count }
 import ./measures/profile { Profile }
 import ./measures/runs { RunCounts }
 import ./measures/share { Share }
-import ./time_meter { BySource, Late, SourceRow, TimeMeter }
+import ./results { BySource, Late, SourceRow }
+import ./time_meter { TimeMeter }
 import ./timestamp { Timestamp }
 import ./units { Rounding }
 

@@ -1,78 +1,24 @@
 // Measures a stream of timestamps: all that a KeyMeter does, and lateness too. An item's lateness
 // is how far it trails the greatest timestamp before it.
+
+part time_meter_validity
+
 import ./key_meter {
   Displaced, Item, KeyMeter, are_most_displaced, default_examples, default_window, is_capacity,
 }
 import ./measures/arrivals { Arrival }
-import ./measures/count { Count }
-import ./measures/findings { Findings, Row, are_findings, waits_at_most }
+import ./measures/findings { are_findings }
 import ./measures/lateness { lateness_of, latenesses }
 import ./measures/profile { Profile, is_profile }
 import ./measures/runs { are_runs }
 import ./measures/share { Share, makes_up }
 import ./measures/sources { Sources }
-import ./measures/spread { Delay, is_delay_for, within, worst_of }
+import ./measures/spread { is_delay_for, within, worst_of }
 import ./measures/worst { Worst, are_worst }
 import ./report
+import ./results { BySource, Late, Suggestion }
+import ./spans { in_spans, in_ticks }
 import ./timestamp { Timestamp, is_within_reach }
-
-// Settings for two kinds of buffer. Each stands alone, so `capacity` isn't the number of items that
-// would pile up during `delay`.
-pub data Suggestion<T: Timestamp> {
-  share: Share,
-
-  // A buffer that holds each item until the greatest timestamp is this far past it would have
-  // caught `caught` of the `items`. It catches those whose lateness is no more than the delay.
-  delay: T.Span,
-  caught: Int,
-  items: Int,
-
-  // This is for a buffer that holds a fixed number of items, as KeyMeter.capacity_for describes.
-  capacity: Count,
-}
-
-// `behind` is the first item that had the timestamp which this one trails.
-pub data Late<T: Timestamp> { item: Item<T>, lateness: T.Span, behind: Item<T> }
-
-// What happens to one source's items, for some share.
-pub data SourceRow<T: Timestamp> {
-  name: Text,
-  items: Int,
-
-  // How many of them the delay that `suggest` gives doesn't catch.
-  lost: Int,
-
-  // The smallest delay on the whole feed that catches the share of this source's items.
-  needed: T.Span,
-
-  // The delay that `suggest` would give if this source's items were the whole feed.
-  alone: T.Span,
-
-  // How many items from other sources trail one of its items, as `Late.behind` has it.
-  ahead_of: Int,
-}
-
-// A delay, and how many of all the items it would have caught.
-pub data Recommendation<T: Timestamp> { delay: T.Span, caught: Int }
-
-pub data BySource<T: Timestamp> {
-  share: Share,
-  items: Int,
-
-  // These go by most lost, then by greatest needed, then by which source was seen first.
-  rows: List<SourceRow<T>>,
-
-  // The smallest delay on the whole feed that catches the share of every source's items.
-  fair: Recommendation<T>,
-
-  // The smallest delay that catches the share of all the items, if each source has a buffer of its
-  // own with that delay.
-  split: Recommendation<T>,
-
-  // The source that's ahead of the most items, and the first seen among equals. It's none if no
-  // source is ahead of any.
-  most_ahead: SourceRow<T>?,
-}
 
 pub type TimeMeter<T: Timestamp> {
   keys: KeyMeter<T>,
@@ -212,42 +158,6 @@ pub fn TimeMeter.by_source(self, share: Share) -> BySource<T> {
   in_spans<T>(found, share, @profile().items, proof_only(@sources.feed.spread.worst))
 }
 
-fn in_spans<T: Timestamp>(
-  found: Findings,
-  share: Share,
-  items: Int,
-  worst: ProofOnly<u64>,
-) -> BySource<T> {
-  claim result.share == share and result.items == items
-  claim if is_within_reach<T>(worst) and waits_at_most(found, worst) {
-    identical(in_ticks(result), found)
-  }
-
-  BySource {
-    share,
-    items,
-    rows: found.rows.map(row => row_in_spans<T>(row)),
-    fair: delay_in_spans<T>(found.fair),
-    split: delay_in_spans<T>(found.split),
-    most_ahead: found.most_ahead.map(row => row_in_spans<T>(row)),
-  }
-}
-
-fn delay_in_spans<T: Timestamp>(delay: Delay) -> Recommendation<T> {
-  Recommendation { delay: T.span_of(delay.ticks), caught: delay.caught }
-}
-
-fn row_in_spans<T: Timestamp>(row: Row) -> SourceRow<T> {
-  SourceRow {
-    name: row.name,
-    items: row.items,
-    lost: row.lost,
-    needed: T.span_of(row.needed),
-    alone: T.span_of(row.alone),
-    ahead_of: row.ahead_of,
-  }
-}
-
 // Returns the profile, the worst items and the settings for this share, as lines of text. With two
 // or more sources, it ends with a section on them.
 //
@@ -269,65 +179,3 @@ internal spec fn TimeMeter.arrivals(self) -> [Arrival] { @sources.stream }
 pub spec fn TimeMeter.step(self) -> Int { @sources.resolution() }
 pub spec fn TimeMeter.window_size(self) -> Size { @keys.window_size() }
 pub spec fn TimeMeter.example_limit(self) -> Size { @keys.example_limit() }
-
-// The meter's parts have all seen the same stream. KeyMeter.is_valid says why this isn't claimed of
-// every value of the type.
-pub spec fn TimeMeter.is_valid(self) -> Bool {
-  @keys.is_valid()
-    and @ticks_seen().size == @seen().size
-    and (every at, time in @seen() { @ticks_seen()[at] == time.ticks() })
-    and (if @leader is some(item) {
-      is_leader(item, @seen(), @seen().size)
-    } else {
-      @seen().size == 0
-    })
-    and @has_true_examples()
-}
-
-spec fn in_ticks<T: Timestamp>(found: BySource<T>) -> Findings {
-  Findings {
-    rows: found.rows.map(row => row_in_ticks(row)),
-    fair: Delay { ticks: T.ticks_in(found.fair.delay), caught: found.fair.caught },
-    split: Delay { ticks: T.ticks_in(found.split.delay), caught: found.split.caught },
-    most_ahead: if found.most_ahead is some(row) { row_in_ticks(row) } else { none },
-  }
-}
-
-internal spec fn row_in_ticks<T: Timestamp>(row: SourceRow<T>) -> Row {
-  Row {
-    name: row.name,
-    items: row.items,
-    lost: row.lost,
-    needed: T.ticks_in(row.needed),
-    alone: T.ticks_in(row.alone),
-    ahead_of: row.ahead_of,
-  }
-}
-
-spec fn TimeMeter.has_true_examples(self) -> Bool {
-  @worst.is_valid()
-    and @worst.limit == @example_limit()
-    and @worst.scores() == latenesses(@ticks_seen())
-    and every entry in @worst.entries {
-      entry.position == entry.example.item.position
-        and is_in_stream(entry.example, @seen(), @ticks_seen())
-    }
-}
-
-// The example has the timestamp and the lateness of the item at its position, and names the item
-// that was leading then.
-spec fn is_in_stream<T: Timestamp>(late: Late<T>, times: [T], ticks: [Int]) -> Bool {
-  at = late.item.position
-  times.get(at) == late.item.key
-    and late.lateness >= 0
-    and latenesses(ticks).get(at) == T.ticks_in(late.lateness)
-    and is_leader(late.behind, times, at)
-}
-
-// Of the items before position `end`, this is the first that has the greatest timestamp.
-spec fn is_leader<T: Timestamp>(item: Item<T>, times: [T], end: Int) -> Bool {
-  0 <= item.position < end <= times.size
-    and times[item.position] == item.key
-    and (every at in 0..item.position { times[at] < item.key })
-    and every at in 0..end { times[at] <= item.key }
-}
