@@ -20,40 +20,86 @@ pub fn of_keys<K: Ordered + Copy + Owned + Shown>(meter: KeyMeter<K>, share: Sha
   ])
 }
 
-pub fn of_times<T: Timestamp>(meter: TimeMeter<T>, share: Share, unit: T.Span) -> Text {
-  spread = percentiles.map(part => {
-    "{percent(part)} within {wait<T>(meter.suggest(part).delay, unit)}"
-  })
-
-  suggestion = meter.suggest(share)
-  settings = [
-    delay_line<T>("delay", suggestion.delay, suggestion.caught, suggestion.items, unit),
-    capacity_line(suggestion.capacity),
-  ]
-
+pub fn of_times<T: Timestamp>(meter: TimeMeter<T>, share: Share, unit: T.Span?) -> Text {
+  report = TimeReport<T> { meter, share, unit }
   join_sections([
-    unit_line<T>(unit),
-    section("Profile", profile_lines(meter.profile()) + ["lateness: {spread.join(", ")}"]),
-    section("Most late", meter.most_late().map(late => late_line(late, unit))),
+    report.unit_line(),
+    section("Profile", profile_lines(meter.profile()) + [report.lateness_line()]),
+    section("Most late", meter.most_late().map(late => report.late_line(late))),
     section("Most displaced", meter.most_displaced().map(displaced_line)),
-    section("To catch {percent(share)}, use either", settings),
+    section("To catch {percent(share)}, use either", report.setting_lines()),
+    section("By source, to catch {percent(share)}", report.source_lines()),
   ])
 }
 
-pub fn of_sources<T: Timestamp>(found: BySource<T>, row_limit: Size, unit: T.Span) -> Text {
+// Writes the lines that have latenesses or delays in them.
+type TimeReport<T: Timestamp> { meter: read TimeMeter<T>, share: Share, unit: T.Span? }
+
+fn TimeReport.unit_line(self) -> Text {
+  unit = @unit else return ""
+  "Latenesses and delays are in units of {unit}. Counts go by their values before converting."
+}
+
+fn TimeReport.lateness_line(self) -> Text {
+  spread = percentiles.map(part => "{percent(part)} within {@wait(@meter.suggest(part).delay)}")
+  "lateness: {spread.join(", ")}"
+}
+
+fn TimeReport.late_line(self, late: Late<T>) -> Text {
+  lateness = @figure(late.lateness, :nearest)
+  "{describe_item(late.item)} is {lateness} behind {describe_item(late.behind)}"
+}
+
+fn TimeReport.setting_lines(self) -> List<Text> {
+  suggestion = @meter.suggest(@share)
+  [
+    @delay_line("delay", suggestion.delay, suggestion.caught, suggestion.items),
+    capacity_line(suggestion.capacity),
+  ]
+}
+
+fn TimeReport.source_lines(self) -> List<Text> {
+  if not @meter.has_several_sources() { return [] }
+
+  found = @meter.by_source(@share)
   var lines: List<Text> = [
-    delay_line<T>("fair delay", found.fair.delay, found.fair.caught, found.items, unit),
-    delay_line<T>("split delay", found.split.delay, found.split.caught, found.items, unit),
+    @delay_line("fair delay", found.fair.delay, found.fair.caught, found.items),
+    @delay_line("split delay", found.split.delay, found.split.caught, found.items),
   ]
 
-  shown = found.rows.first_items(row_limit)
-  lines += shown.map(row => source_line(row, unit))
+  shown = found.rows.first_items(@meter.row_limit())
+  lines += shown.map(row => @row_line(row))
   lines.push("left out: {(found.rows.size - shown.size).with_noun("row")}")
   if found.most_ahead is some(row) {
     lines.push("most ahead: {source_name(row.name)}, ahead of {row.ahead_of.with_noun("item")}")
   }
 
-  section("By source, to catch {percent(found.share)}", lines)
+  lines
+}
+
+// The line doesn't start with the name, or a source could pass for one of the delays.
+fn TimeReport.row_line(self, row: SourceRow<T>) -> Text {
+  figures = [
+    row.items.with_noun("item"),
+    "lost {row.lost.with_commas()}",
+    "needed {@wait(row.needed)}",
+    "alone {@wait(row.alone)}",
+    "ahead of {row.ahead_of.with_commas()}",
+  ]
+
+  "from {source_name(row.name)}: {figures.join(", ")}"
+}
+
+fn TimeReport.delay_line(self, name: Str, delay: T.Span, caught: Int, items: Int) -> Text {
+  "{name}: {@wait(delay)}, which catches {caught.with_commas()} of {items.with_noun("item")}"
+}
+
+// A reader may set their buffer to this figure. If it were rounded down, it could miss their share.
+fn TimeReport.wait(self, span: T.Span) -> Text { @figure(span, :up) }
+
+fn TimeReport.figure(self, span: T.Span, rounding: Rounding) -> Text {
+  unit = @unit else return "{span}"
+  units.count<T>(span, unit, rounding).decimal()
 }
 
 // A section with no lines is left out.
@@ -65,18 +111,6 @@ fn section(title: Str, lines: [Text]) -> Text {
 fn join_sections(sections: [Text]) -> Text {
   sections.filter(text => not text.is_empty()).join("\n")
 }
-
-fn unit_line<T: Timestamp>(unit: T.Span) -> Text {
-  if unit == 0 { return "" }
-  "Latenesses and delays are in units of {unit}. Counts go by their values before converting."
-}
-
-fn figure<T: Timestamp>(span: T.Span, unit: T.Span, rounding: Rounding) -> Text {
-  if unit == 0 { "{span}" } else { units.count<T>(span, unit, rounding).decimal() }
-}
-
-// A reader may set their buffer to this figure. If it were rounded down, it could miss their share.
-fn wait<T: Timestamp>(span: T.Span, unit: T.Span) -> Text { figure<T>(span, unit, :up) }
 
 fn profile_lines(profile: Profile) -> List<Text> {
   [
@@ -95,11 +129,6 @@ fn describe_runs(runs: RunCounts) -> Text {
   "{runs.count.with_commas()}, the longest of {runs.longest.with_noun("item")}"
 }
 
-fn late_line<T: Timestamp>(late: Late<T>, unit: T.Span) -> Text {
-  lateness = figure<T>(late.lateness, unit, :nearest)
-  "{describe_item(late.item)} is {lateness} behind {describe_item(late.behind)}"
-}
-
 fn displaced_line<K: Shown>(displaced: Displaced<K>) -> Text {
   "{describe_item(displaced.item)} belongs before {displaced.displacement} of the earlier items"
 }
@@ -110,32 +139,8 @@ fn describe_item<K: Shown>(item: Item<K>) -> Text {
   "#{item.position} ({printf.replace_control_chars(name)})"
 }
 
-// The line doesn't start with the name, or a source could pass for one of the delays.
-fn source_line<T: Timestamp>(row: SourceRow<T>, unit: T.Span) -> Text {
-  figures = [
-    row.items.with_noun("item"),
-    "lost {row.lost.with_commas()}",
-    "needed {wait<T>(row.needed, unit)}",
-    "alone {wait<T>(row.alone, unit)}",
-    "ahead of {row.ahead_of.with_commas()}",
-  ]
-
-  "from {source_name(row.name)}: {figures.join(", ")}"
-}
-
 fn source_name(name: Str) -> Text {
   if name.is_empty() { "(none)" } else { printf.replace_control_chars(name) }
-}
-
-fn delay_line<T: Timestamp>(
-  name: Str,
-  delay: T.Span,
-  caught: Int,
-  items: Int,
-  unit: T.Span,
-) -> Text {
-  shown = wait<T>(delay, unit)
-  "{name}: {shown}, which catches {caught.with_commas()} of {items.with_noun("item")}"
 }
 
 fn capacity_line(capacity: Count) -> Text {

@@ -166,10 +166,12 @@ pub fn TimeMeter.by_source(self, share: Share) -> BySource<T> {
 pub fn TimeMeter.report(self, share: Share, unit: T.Span = 0) -> Text {
   require unit >= 0
 
-  text = report.of_times(self, share, unit)
-  if not @sources.has_several() { return text }
-  "{text}\n{report.of_sources(@by_source(share), row_limit: @worst.limit, unit: unit)}"
+  report.of_times(self, share, unit: if unit > 0 { unit } else { none })
 }
+
+// A report needs these two for its section on sources.
+internal fn TimeMeter.has_several_sources(self) -> Bool { @sources.has_several() }
+internal fn TimeMeter.row_limit(self) -> Size { @worst.limit }
 
 // The claims speak of every timestamp so far and its source, and of the meter's settings. The step
 // is the resolution in ticks.
