@@ -54,10 +54,10 @@ pub fn TimeMeter.new(
 
   // Steps of one tick are exact. Any longer step that isn't the resolution would drift from its
   // multiples, and so round some delay up past one.
-  ticks_per_step = max(timestamp.whole_ticks_in<T>(resolution) else 1, 1)
+  step = max(timestamp.whole_ticks_in<T>(resolution) else 1, 1)
   TimeMeter {
     keys: KeyMeter.new(window, examples),
-    sources: Sources.new(ticks_per_step),
+    sources: Sources.new(step),
     worst: Worst.new(examples),
   }
 }
@@ -127,7 +127,7 @@ pub fn TimeMeter.suggest(self, share: Share) -> Suggestion<T> {
 
   // `is_delay_for` is the delay's whole rule. proved.stet says what it means for timestamps.
   claim if @is_valid() {
-    is_delay_for(T.ticks_in(result.delay), all, share, @sources.resolution(), worst_of(all))
+    is_delay_for(T.ticks_in(result.delay), all, share, @sources.step(), worst_of(all))
   }
 
   claim if @is_valid() { result.caught == within(all, T.ticks_in(result.delay)) }
@@ -150,7 +150,7 @@ pub fn TimeMeter.by_source(self, share: Share) -> BySource<T> {
   claim result.share == share
   claim if @is_valid() { result.items == @seen().size }
   claim if @is_valid() {
-    are_findings(in_ticks(result), @arrivals(), share, @sources.resolution())
+    are_findings(in_ticks(result), @arrivals(), share, @sources.step())
   }
 
   found = @sources.findings(share)
@@ -178,6 +178,6 @@ internal fn TimeMeter.row_limit(self) -> Size { @worst.limit }
 pub spec fn TimeMeter.seen(self) -> [T] { @keys.seen() }
 pub spec fn TimeMeter.ticks_seen(self) -> [Int] { @sources.feed.times }
 internal spec fn TimeMeter.arrivals(self) -> [Arrival] { @sources.stream }
-pub spec fn TimeMeter.step(self) -> Int { @sources.resolution() }
+pub spec fn TimeMeter.step(self) -> Int { @sources.step() }
 pub spec fn TimeMeter.window_size(self) -> Size { @keys.window_size() }
 pub spec fn TimeMeter.example_limit(self) -> Size { @keys.example_limit() }

@@ -6,7 +6,7 @@ import ./arrivals {
 import ./findings { Findings, Row, are_findings, are_losses, is_most_ahead, is_row }
 import ./lateness { Lateness }
 import ./share { Share }
-import ./spread { Delay, Resolution, Spread }
+import ./spread { Delay, Step, Spread }
 
 pub type Breakdown {
   // How far each item trails the earlier ones from its own source.
@@ -22,7 +22,7 @@ pub type Breakdown {
 }
   claim @split.latenesses == own_latenesses(@stream)
   claim @by_name.keys() == names_in(@stream)
-  claim every name, source in @by_name { is_source(source, name, @stream, @split.resolution) }
+  claim every name, source in @by_name { is_source(source, name, @stream, @split.step) }
   claim if leader_of(@stream) is some(item) {
     0 <= @leader < @by_name.size and @by_name.key_at(@leader) == item.source
   } else {
@@ -36,17 +36,17 @@ type Source {
   ahead_of: Int = 0,
 }
 
-spec fn is_source(source: Source, name: Text, stream: [Arrival], step: Resolution) -> Bool {
+spec fn is_source(source: Source, name: Text, stream: [Arrival], step: Step) -> Bool {
   source.in_feed.latenesses == latenesses_from(stream, name)
     and source.own.times == times_from(stream, name)
     and source.ahead_of == items_trailing(stream, name)
-    and source.in_feed.resolution == step
-    and source.own.spread.resolution == step
+    and source.in_feed.step == step
+    and source.own.spread.step == step
 }
 
-// The breakdown and the feed have seen the same items, and have the same resolution.
+// The breakdown and the feed have seen the same items, and have the same step.
 pub spec fn Breakdown.is_of(self, feed: Lateness) -> Bool {
-  feed.times == times_of(@stream) and feed.spread.resolution == @split.resolution
+  feed.times == times_of(@stream) and feed.spread.step == @split.step
 }
 
 // This is for a feed whose items, if it has any, all came from the named source.
@@ -68,12 +68,12 @@ pub fn Breakdown.of_one_source(
 pub fn Breakdown.add(edit self, time: Int, name: Str, feed: Lateness) {
   proved require @is_of(feed)
   claim @stream == old @stream + [Arrival { source: name, time }]
-  claim @split.resolution == old @split.resolution
+  claim @split.step == old @split.step
 
   spec next = @stream + [Arrival { source: name, time }]
   proof arrivals.unseen_has_nothing(@stream, name)
-  at = @by_name.position_or_insert(name, Source.new(feed.spread.resolution))
-  prove every known, source in @by_name { is_source(source, known, @stream, @split.resolution) }
+  at = @by_name.position_or_insert(name, Source.new(feed.spread.step))
+  prove every known, source in @by_name { is_source(source, known, @stream, @split.step) }
   prove if leader_of(@stream) is some(item) { item.time == feed.greatest_time }
 
   lateness = feed.of_next(time)
@@ -89,12 +89,12 @@ pub fn Breakdown.add(edit self, time: Int, name: Str, feed: Lateness) {
   @stream = proof_only(next)
 }
 
-fn Source.new(resolution: Resolution) -> Source {
-  Source { in_feed: Spread.new(resolution), own: Lateness.new(resolution) }
+fn Source.new(step: Step) -> Source {
+  Source { in_feed: Spread.new(step), own: Lateness.new(step) }
 }
 
 pub fn Breakdown.findings(self, share: Share, feed: Lateness) -> Findings {
-  spec step = feed.spread.resolution
+  spec step = feed.spread.step
 
   proved require @is_of(feed)
   claim are_findings(result, @stream, share, step)

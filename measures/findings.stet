@@ -4,7 +4,7 @@ import ./arrivals {
 }
 import ./lateness { latenesses }
 import ./share { Share, makes_up }
-import ./spread { Delay, Resolution, is_delay_for, within, worst_of }
+import ./spread { Delay, Step, is_delay_for, within, worst_of }
 
 pub data Row { name: Text, items: Int, lost: Int, needed: u64, alone: u64, ahead_of: Int }
 
@@ -29,12 +29,7 @@ pub fn most_ahead(rows: [Row]) -> Row? {
   if most.ahead_of > 0 { most } else { none }
 }
 
-pub spec fn are_findings(
-  found: Findings,
-  stream: [Arrival],
-  share: Share,
-  step: Resolution,
-) -> Bool {
+pub spec fn are_findings(found: Findings, stream: [Arrival], share: Share, step: Step) -> Bool {
   opaque
 
   all = latenesses(times_of(stream))
@@ -65,7 +60,7 @@ spec fn has_each_once(rows: [Row], names: [Text]) -> Bool {
     }
 }
 
-pub spec fn is_row(row: Row, stream: [Arrival], share: Share, step: Resolution) -> Bool {
+pub spec fn is_row(row: Row, stream: [Arrival], share: Share, step: Step) -> Bool {
   in_feed = latenesses_from(stream, row.name)
   own = latenesses(times_from(stream, row.name))
 
@@ -99,7 +94,7 @@ pub spec fn are_losses(rows: [Row], stream: [Arrival], delay: Int) -> Bool {
 
 // As with `is_delay_for`, it's enough, no smaller multiple of the step is, and it's a multiple too
 // unless it stopped at the worst lateness.
-pub spec fn is_fair_delay(delay: Int, stream: [Arrival], share: Share, step: Resolution) -> Bool {
+pub spec fn is_fair_delay(delay: Int, stream: [Arrival], share: Share, step: Step) -> Bool {
   is_fair(delay, stream, share)
     and (every fewer: u64 {
       if fewer * step < delay { not is_fair(fewer * step, stream, share) }
@@ -148,7 +143,7 @@ pub proof fn most_needed_is_fair(
   rows: [Row],
   stream: [Arrival],
   share: Share,
-  step: Resolution,
+  step: Step,
 ) {
   require rows.map(row => row.name) == names_in(stream)
   require every row in rows { is_row(row, stream, share, step) and row.needed <= most }
@@ -171,12 +166,7 @@ pub spec fn waits_at_most(found: Findings, limit: Int) -> Bool {
     and if found.most_ahead is some(row) { row.needed <= limit and row.alone <= limit }
 }
 
-pub proof fn none_exceeds_the_worst(
-  found: Findings,
-  stream: [Arrival],
-  share: Share,
-  step: Resolution,
-) {
+pub proof fn none_exceeds_the_worst(found: Findings, stream: [Arrival], share: Share, step: Step) {
   require are_findings(found, stream, share, step)
   claim waits_at_most(found, worst_in(stream))
 

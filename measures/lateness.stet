@@ -1,6 +1,6 @@
 // Follows how far each timestamp trails the greatest one before it, in plain ticks.
 import ./share { Share }
-import ./spread { Delay, Resolution, Spread, within }
+import ./spread { Delay, Step, Spread, within }
 
 pub type Lateness {
   pub readonly greatest_time: Int = Int.min_value(),
@@ -50,9 +50,7 @@ pub proof fn lateness_decides(times: [Int], delay: Int) {
   if times.size > 0 { lateness_decides(times[..times.size - 1], delay) }
 }
 
-pub fn Lateness.new(resolution: Resolution) -> Lateness {
-  Lateness { spread: Spread.new(resolution) }
-}
+pub fn Lateness.new(step: Step) -> Lateness { Lateness { spread: Spread.new(step) } }
 
 // Returns the lateness that this timestamp would have if it came next.
 pub fn Lateness.of_next(self, time: Int) -> u64 {
@@ -63,7 +61,7 @@ pub fn Lateness.of_next(self, time: Int) -> u64 {
 
 // Records the next timestamp, and returns its lateness.
 pub fn Lateness.add(edit self, time: Int) -> u64 {
-  claim @times == old @times + [time] and @spread.resolution == old @spread.resolution
+  claim @times == old @times + [time] and @spread.step == old @spread.step
   claim result == lateness_of(old @times, time)
 
   lateness = @of_next(time)
@@ -73,7 +71,7 @@ pub fn Lateness.add(edit self, time: Int) -> u64 {
   lateness
 }
 
-// Returns the smallest delay, to the resolution, that would have caught this share of the items.
+// Returns the smallest delay, in whole steps, that would have caught this share of the items.
 pub fn Lateness.delay_for(self, share: Share) -> Delay {
   // Spread.delay_for claims the delay's rule. This adds that a span can hold the delay.
   claim result.ticks == 0

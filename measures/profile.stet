@@ -40,7 +40,7 @@ pub fn record<K: Ordered + Copy + Owned>(
   }
 
   totals.items += 1
-  runs.record(edit totals.runs, runs.step_to(key, previous))
+  runs.record(edit totals.runs, runs.change_to(key, previous))
   if displacement.lower_bound() > 0 { totals.out_of_order += 1 }
   if displacement is :at_least(_) { totals.beyond_window += 1 }
   totals.inversions = totals.inversions.plus(displacement)

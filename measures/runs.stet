@@ -1,7 +1,7 @@
 // Follows a stream's rising and falling runs, from how each key compares with the one before it.
 
 // How an item's key compares with the previous item's.
-pub type Step = first | rise | tie | fall
+pub type Change = first | rise | tie | fall
 
 // A stream with no fall is sorted, even if it's empty or all its keys are equal. One that falls and
 // never rises is reversed.
@@ -22,7 +22,7 @@ pub data Runs {
   falling: RunCounts = RunCounts {},
 }
 
-pub fn step_to<K: Ordered>(key: K, previous: K?) -> Step {
+pub fn change_to<K: Ordered>(key: K, previous: K?) -> Change {
   before = previous else return :first
   if key > before { :rise } else if key < before { :fall } else { :tie }
 }
@@ -31,11 +31,11 @@ pub fn Runs.order(self) -> Order {
   if @falls == 0 { :sorted } else if @rises == 0 { :reversed } else { :mixed }
 }
 
-pub fn record(edit runs: Runs, step: Step) {
-  match step {
+pub fn record(edit runs: Runs, change: Change) {
+  match change {
     :first => runs.rising.start()
     :rise | :tie => {
-      if step is :rise { runs.rises += 1 } else { runs.ties += 1 }
+      if change is :rise { runs.rises += 1 } else { runs.ties += 1 }
       runs.rising.lengthen()
       runs.falling.current = 0
     }

@@ -4,7 +4,7 @@ import ./breakdown { Breakdown }
 import ./findings { Findings, are_findings, waits_at_most }
 import ./lateness { Lateness, lateness_of }
 import ./share { Share }
-import ./spread { Resolution }
+import ./spread { Step }
 
 pub type Sources {
   pub readonly feed: Lateness,
@@ -22,13 +22,13 @@ pub type Sources {
     every item in @stream { item.source == @first_name }
   }
 
-pub fn Sources.new(resolution: Resolution) -> Sources { Sources { feed: Lateness.new(resolution) } }
+pub fn Sources.new(step: Step) -> Sources { Sources { feed: Lateness.new(step) } }
 
 // Records the next item, and returns its lateness in the whole feed.
 pub fn Sources.add(edit self, time: Int, name: Str) -> u64 {
   claim @stream == old @stream + [Arrival { source: name, time }]
   claim @feed.times == old @feed.times + [time]
-  claim @resolution() == (old self).resolution()
+  claim @step() == (old self).step()
   claim result == lateness_of(old @feed.times, time)
 
   if @feed.spread.items == 0 { @first_name = name }
@@ -44,7 +44,7 @@ pub fn Sources.add(edit self, time: Int, name: Str) -> u64 {
 pub fn Sources.has_several(self) -> Bool { @breakdown is not none }
 
 pub fn Sources.findings(self, share: Share) -> Findings {
-  claim are_findings(result, @stream, share, @resolution())
+  claim are_findings(result, @stream, share, @step())
   claim waits_at_most(result, @feed.spread.worst)
 
   found = if @breakdown is some(kept) {
@@ -53,8 +53,8 @@ pub fn Sources.findings(self, share: Share) -> Findings {
     Breakdown.of_one_source(@first_name, @feed, @stream).findings(share, @feed)
   }
 
-  proof findings.none_exceeds_the_worst(found, @stream, share, @resolution())
+  proof findings.none_exceeds_the_worst(found, @stream, share, @step())
   found
 }
 
-pub spec fn Sources.resolution(self) -> Resolution { @feed.spread.resolution }
+pub spec fn Sources.step(self) -> Step { @feed.spread.step }

@@ -4,57 +4,57 @@ import ./counts { up_to }
 import ./share { Share, items_in, makes_up }
 import ./tally { Tally }
 
-pub type Resolution = u64 where it >= 1
+// A meter's resolution, in ticks. A step of 1 keeps delays exact.
+pub type Step = u64 where it >= 1
 
 pub type Spread {
-  pub readonly resolution: Resolution,
+  pub readonly step: Step,
   pub readonly items: Int = 0,
   pub readonly worst: u64 = 0,
 
-  // Each lateness in steps of the resolution. It's rounded up, so that a delay errs on the side of
-  // catching the item.
-  steps: Tally = Tally.new(),
+  // Each lateness in steps. It's rounded up, so that a delay errs on the side of catching the item.
+  in_steps: Tally = Tally.new(),
   pub readonly latenesses: ProofOnly<List<u64>> = proof_only([]),
 }
-  claim @items == @latenesses.size and @steps.values.size == @items
+  claim @items == @latenesses.size and @in_steps.values.size == @items
   claim @worst == worst_of(@latenesses)
   claim every limit: u64 {
-    up_to(@steps.values, limit) == within(@latenesses, limit * @resolution)
+    up_to(@in_steps.values, limit) == within(@latenesses, limit * @step)
   }
 
 pub data Delay { ticks: u64, caught: Int }
 
-pub fn Spread.new(resolution: Resolution) -> Spread { Spread { resolution } }
+pub fn Spread.new(step: Step) -> Spread { Spread { step } }
 
 pub fn Spread.add(edit self, lateness: u64) {
-  claim @latenesses == old @latenesses + [lateness] and @resolution == old @resolution
+  claim @latenesses == old @latenesses + [lateness] and @step == old @step
   claim @worst == max(old @worst, lateness)
 
   @items += 1
   @worst = max(@worst, lateness)
-  @steps.add(lateness.ceil_div(@resolution))
+  @in_steps.add(lateness.ceil_div(@step))
   @latenesses = proof_only(@latenesses + [lateness])
 }
 
-// Returns the smallest delay, to the resolution, that would have caught this share of the items.
+// Returns the smallest delay, in whole steps, that would have caught this share of the items.
 // Rounding up stops at the ceiling, since waiting longer than that catches nothing more.
 pub fn Spread.delay_for(self, share: Share, ceiling: u64) -> Delay {
   require ceiling >= @worst
-  claim is_delay_for(result.ticks, @latenesses, share, @resolution, ceiling)
+  claim is_delay_for(result.ticks, @latenesses, share, @step, ceiling)
   claim result.caught == within(@latenesses, result.ticks)
 
-  steps = @steps.smallest_limit(items_in(share, @items))
-  ticks = if steps <= ceiling / @resolution { steps * @resolution } else { ceiling }
-  Delay { ticks, caught: @steps.count_up_to(steps) }
+  steps = @in_steps.smallest_limit(items_in(share, @items))
+  ticks = if steps <= ceiling / @step { steps * @step } else { ceiling }
+  Delay { ticks, caught: @in_steps.count_up_to(steps) }
 }
 
 // Counts the items that a delay catches. The steps can't tell that for every delay, but they can
 // for those that `delay_for` gives.
 pub fn Spread.caught_by(self, delay: u64) -> Int {
-  require delay % @resolution == 0 or delay >= @worst
+  require delay % @step == 0 or delay >= @worst
   claim result == within(@latenesses, delay)
 
-  @steps.count_up_to(delay.ceil_div(@resolution))
+  @in_steps.count_up_to(delay.ceil_div(@step))
 }
 
 // The number of latenesses that a delay catches.
@@ -76,7 +76,7 @@ pub spec fn is_delay_for(
   delay: Int,
   latenesses: [Int],
   share: Share,
-  step: Resolution,
+  step: Step,
   ceiling: Int,
 ) -> Bool {
   makes_up(within(latenesses, delay), share, latenesses.size)
@@ -89,13 +89,7 @@ pub spec fn is_delay_for(
     and (delay % step == 0 or delay == ceiling)
 }
 
-pub proof fn only_one_delay(
-  delay: u64,
-  latenesses: [Int],
-  share: Share,
-  step: Resolution,
-  ceiling: Int,
-) {
+pub proof fn only_one_delay(delay: u64, latenesses: [Int], share: Share, step: Step, ceiling: Int) {
   require is_delay_for(delay, latenesses, share, step, ceiling)
   claim every other: u64 {
     if is_delay_for(other, latenesses, share, step, ceiling) { other == delay }
@@ -114,7 +108,7 @@ proof fn lesser_falls_short(
   delay: u64,
   latenesses: [Int],
   share: Share,
-  step: Resolution,
+  step: Step,
   ceiling: Int,
 ) {
   claim if lesser < delay
