@@ -17,7 +17,7 @@ import ./time_meter { TimeMeter }
 import ./timestamp { Timestamp }
 import ./units { Rounding, is_rounded }
 
-pub data Findings<T: Timestamp> {
+pub data Answers<T: Timestamp> {
   suggestion: Suggestion<T>,
   profile: Profile,
   most_late: List<Late<T>>,
@@ -122,7 +122,7 @@ fn measure_sorted_times<T: Timestamp>(
   window: Size,
   examples: Size,
   resolution: T.Span,
-) -> Findings<T> {
+) -> Answers<T> {
   require times.is_sorted() and resolution >= 0
   claim result.suggestion.delay == 0 and result.suggestion.capacity == :exactly(0)
   claim result.suggestion.caught == times.size and result.suggestion.items == times.size
@@ -134,7 +134,7 @@ fn measure_sorted_times<T: Timestamp>(
   meter = meter_of(times, window, examples, resolution)
   proof sorted_has_none_displaced(times, window)
   proof sorted_has_none_late(meter.ticks_seen())
-  Findings {
+  Answers {
     suggestion: meter.suggest(share),
     profile: meter.profile(),
     most_late: meter.most_late(),
@@ -149,7 +149,7 @@ pub fn measure_sorted_ints(
   window: Size,
   examples: Size,
   resolution: u64,
-) -> Findings<Int> {
+) -> Answers<Int> {
   measure_sorted_times(times, share, window, examples, resolution)
 }
 
@@ -159,7 +159,7 @@ pub fn measure_sorted_moments(
   window: Size,
   examples: Size,
   resolution: Duration,
-) -> Findings<Moment> {
+) -> Answers<Moment> {
   measure_sorted_times(times, share, window, examples, resolution)
 }
 

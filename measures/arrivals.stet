@@ -128,17 +128,26 @@ proof fn adds_up_over(names: [Text], stream: [Arrival], delay: Int) {
   }
 }
 
-// No item trails its own source by more than it trails the feed.
-pub proof fn own_is_no_worse(stream: [Arrival], name: Text) {
-  claim every time in times_from(stream, name) { times_of(stream).has(time) }
+// One source's worst own lateness is no more than the worst of them all.
+pub proof fn alone_is_no_worse(stream: [Arrival], name: Text) {
   claim worst_of(latenesses(times_from(stream, name))) <= worst_of(own_latenesses(stream))
+
+  if stream.size > 0 { alone_is_no_worse(stream[..stream.size - 1], name) }
+}
+
+// No item trails its own source by more than it trails the feed.
+pub proof fn own_is_no_worse(stream: [Arrival]) {
   claim worst_of(own_latenesses(stream)) <= worst_of(latenesses(times_of(stream)))
 
   if stream.last() is some(item) {
     earlier = stream[..stream.size - 1]
-    own_is_no_worse(earlier, name)
-    own_is_no_worse(earlier, item.source)
+    own_is_no_worse(earlier)
+    source_is_in_the_feed(earlier, item.source)
     prove lateness_of(times_from(earlier, item.source), item.time)
       <= lateness_of(times_of(earlier), item.time)
   }
+}
+
+proof fn source_is_in_the_feed(stream: [Arrival], name: Text) {
+  claim every time in times_from(stream, name) { times_of(stream).has(time) }
 }

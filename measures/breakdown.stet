@@ -117,7 +117,7 @@ pub fn Breakdown.findings(self, share: Share, feed: Lateness) -> Findings {
   prove every row in rows { is_row(row, @stream, share, step) }
   Findings {
     rows,
-    fair: Delay { ticks: fair, caught: feed.spread.caught_by(fair) },
+    fair: Delay { ticks: fair, caught: feed.spread.count_within(fair) },
     split: @split.delay_for(share, ceiling: @split.worst),
     most_ahead,
   }
@@ -127,7 +127,7 @@ fn Source.row(self, name: Str, share: Share, feed_delay: u64, feed_worst: u64) -
   Row {
     name,
     items: @in_feed.items,
-    lost: @in_feed.items - @in_feed.caught_by(feed_delay),
+    lost: @in_feed.items - @in_feed.count_within(feed_delay),
     needed: @in_feed.delay_for(share, ceiling: feed_worst).ticks,
     alone: @own.spread.delay_for(share, ceiling: @own.spread.worst).ticks,
     ahead_of: @ahead_of,

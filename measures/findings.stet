@@ -170,8 +170,8 @@ pub proof fn none_exceeds_the_worst(found: Findings, stream: [Arrival], share: S
   require are_findings(found, stream, share, step)
   claim waits_at_most(found, worst_in(stream))
 
-  arrivals.own_is_no_worse(stream, "")
+  arrivals.own_is_no_worse(stream)
   prove every row in found.rows { row.alone <= worst_in(stream) } by {
-    arrivals.own_is_no_worse(stream, row.name)
+    arrivals.alone_is_no_worse(stream, row.name)
   }
 }

@@ -50,7 +50,7 @@ pub fn Spread.delay_for(self, share: Share, ceiling: u64) -> Delay {
 
 // Counts the items that a delay catches. The steps can't tell that for every delay, but they can
 // for those that `delay_for` gives.
-pub fn Spread.caught_by(self, delay: u64) -> Int {
+pub fn Spread.count_within(self, delay: u64) -> Int {
   require delay % @step == 0 or delay >= @worst
   claim result == within(@latenesses, delay)
 
