@@ -1,29 +1,57 @@
 # disorder
 
-How sorted is it? This Stet package measures how scrambled a stream is, and recommends the smallest reordering delay that would have caught a chosen share of its items.
+Events often arrive out of order. Before you choose how long to wait for the late ones, or which sort to use, you need to know how scrambled they are. This Stet package measures that. You give a *meter* your items in the order that they arrived. It tells you how disordered they were, which were the worst, and the shortest wait that would have put a chosen share of them in order.
 
-Add it with `stet add DIR local/disorder`, where DIR is this folder. Then give a meter your items in the order that they arrived:
+## Getting started
+
+Make a project and add the package to it, where DIR is the path of this folder:
+
+```sh
+stet new my_feed tool empty
+cd my_feed
+stet add DIR local/disorder
+```
+
+Put this in src/main.stet, and run it with `stet run src/main.stet`:
 
 ```stet
-import local/disorder { KeyMeter, TimeMeter }
+import local/disorder { TimeMeter }
 
 fn main() {
-  var events = TimeMeter<Moment>.new()
+  var meter = TimeMeter<Moment>.new()
   for (id, seconds) in [("a", 10), ("b", 20), ("c", 17), ("d", 11)] {
-    events.add(Moment.from_seconds(seconds), label: id)
+    meter.add(Moment.from_seconds(seconds), label: id)
   }
 
-  Console.print("{events.suggest(0.75).delay}")  // 3s
-  Console.print("{events.suggest(1).delay}")  // 9s
-  Console.print(events.report(0.99))  // The profile, the worst items and the settings
-
-  var names = KeyMeter<Text>.new(window: 2)
-  for name in ["lime", "pear", "plum", "fig"] { names.add(name) }
-  Console.print("{names.profile().greatest_displacement}")  // at least 3
+  most = meter.suggest(0.75)
+  Console.print("Waiting {most.delay} catches {most.caught} of {most.items} events.")
+  Console.print("Waiting {meter.suggest(1).delay} catches them all.")
 }
 ```
 
-demo/main.stet measures a feed of 10,000 readings. Build it with `stet build demo/main.stet -o tmp/demo`.
+It prints:
+
+```text
+Waiting 3s catches 3 of 4 events.
+Waiting 9s catches them all.
+```
+
+Events c and d arrived after b, though they happened 3 and 9 seconds before it. So a wait of 3 seconds loses only d. To see everything that the meter found, print `meter.report(0.75)`.
+
+For a larger example, run `stet run demo/main.stet` in this folder. It reports on a feed of 10,000 readings.
+
+## What it measures
+
+- An item's **lateness** is how far it trails the greatest timestamp so far.
+- An item's **displacement** is how many earlier items have a greater key. **Inversions** are the sum of the displacements.
+- A meter only remembers its latest keys, which are its **window**. So a displacement is `:exactly(n)`, or `:at_least(n)` if a greater key has left the window. Lateness doesn't depend on the window.
+- A **rising run** goes on until a key falls. A **falling run** is two or more keys, each less than the one before. Equal keys are never disorder.
+
+A buffer holds items back so that it can pass them on in order. You choose the **share** of all your items that it should **catch**, such as 0.99, and the meter gives the smallest setting for each of two kinds of buffer:
+- The **delay** is for a buffer that holds each item until the greatest timestamp is that far past it, and turns away one that arrives further behind than that. It catches the items whose lateness is no more than the delay.
+- The **capacity** is for a buffer that releases its smallest key whenever it holds more than that many items. It catches the items whose displacement is no more than the capacity. Like a displacement, it may be a lower bound.
+
+The settings describe the items that were seen, and later ones may be worse. If you're choosing a sort, a few long runs suit a merge sort that uses runs, and few inversions suit an insertion sort.
 
 ## The meters
 
@@ -38,6 +66,16 @@ A `TimeMeter<Moment>` gives delays as Durations. A `TimeMeter<Int>` takes any un
 | `suggest(share)` | `capacity_for(share)` | The delay, how many items it catches and the capacity, or just the capacity |
 | `by_source(share)` | | A row for each source, the fair and split delays, and the source that's most ahead |
 | `report(share, unit)` | `report(share)` | The findings as text. The unit is optional |
+
+```stet
+var names = KeyMeter<Text>.new(window: 2)
+for name in ["lime", "pear", "plum", "fig"] { names.add(name) }
+Console.print("{names.profile().greatest_displacement}")  // at least 3
+```
+
+Short examples like that one go inside `main`. Import each name that they use, as in `import local/disorder { KeyMeter, TimeMeter }`.
+
+A **resolution**, such as `1ms`, saves memory on a long feed. The meter then rounds each delay up to a multiple of it, but never past the worst lateness.
 
 A share is an exact decimal from 0 to 1, with up to nine places. To read one from text, use `Fraction.read` and then `Share.of`.
 
@@ -75,17 +113,21 @@ Rows go by most lost, then by greatest needed, then by which source was seen fir
 - `alone`: the delay that it would be recommended if its items were the whole feed.
 - `ahead_of`: how many items from other sources trail one of its items.
 
-To find the source that's at fault, compare the rows:
-- **Allow for the resolution first.** It can put `needed` almost a whole resolution above `alone`, since rounding up stops at the feed's worst lateness for one, and at the source's own worst for the other. So with a resolution of 1000, a source that trails only itself can read "needed 1000, alone 1". A report's unit can add up to one more unit.
-- **A source is behind the others** if its `needed` is above its `alone` by more than that. If its `alone` is small too, its items are mostly in order among themselves.
-- **If just one source is far behind, suspect that one.** Its clock may be slow or stuck, or its items may be held up. A good source is then "most ahead", since one of them has to be.
-- **If all the others are far behind, the one that's most ahead may have a fast clock.** With only two sources, the rows can't tell that from a slow or stuck clock in the other, so check both.
+There are three delays to choose from:
 
 | Delay | It's the smallest that catches the share of | Choose it when |
 |-|-|-|
 | The feed's, from `suggest` | All the items, in one buffer | You need one ordered stream, and don't mind whose items are lost. It can lose all of a small source's |
 | `fair` | Every source's items, in one buffer | You need one ordered stream, and every source matters. It's the longest, since the source that needs most sets it for all |
 | `split` | All the items, with a buffer for each source | You only need each source's items in order. It's the shortest, since a clock that's off by a steady amount adds nothing to it. It can still lose much of one source, so look at `alone` |
+
+An item's **own lateness** is how far it trails the greatest earlier timestamp from its source. `alone` and the split delay go by that.
+
+To find the source that's at fault, compare the rows:
+- **Allow for the resolution first.** It can put `needed` almost a whole resolution above `alone`, since rounding up stops at the feed's worst lateness for one, and at the source's own worst for the other. So with a resolution of 1000, a source that trails only itself can read "needed 1000, alone 1". A report's unit can add up to one more unit.
+- **A source is behind the others** if its `needed` is above its `alone` by more than that. If its `alone` is small too, its items are mostly in order among themselves.
+- **If just one source is far behind, suspect that one.** Its clock may be slow or stuck, or its items may be held up. A good source is then "most ahead", since one of them has to be.
+- **If all the others are far behind, the one that's most ahead may have a fast clock.** With only two sources, the rows can't tell that from a slow or stuck clock in the other, so check both.
 
 ## A report in your unit
 
@@ -114,15 +156,9 @@ To catch 100%, use either:
 - **The late examples go to the nearest,** and a half goes up.
 - Counts, and which examples and rows are shown, are the same as without a unit. So a late item can be "0 behind", and a delay that was rounded up may catch more items than it says.
 
-It works for your own timestamps too, even if the unit isn't a whole number of their ticks.
-
-**A span that's a float counts as the decimal that it prints as,** and those decimals are divided exactly, so 0.017 is 17 units of 0.001. That goes for an F64, an F32, and the float beneath a distinct type. Every other kind of span is exact. The rule has two limits:
-- An error that shows in print counts. `9.0 * 0.001` prints as 0.009000000000000001, which rounds up to 10 units of 0.001. So have `span_of` divide, as in `F64(ticks) / 1000.0`. Likewise, a unit of `1.0 / 3.0` is 0.3333333333333333, so a delay of 1 reads 4.
-- A float is only sure to print as you wrote it for up to 15 significant digits, or 6 for an F32.
-
 ## Your own timestamps
 
-A TimeMeter takes any ordered type that's a `Timestamp`. Only a type of your own can be made one, so convert a u32 or a Duration to an Int, or wrap it. Say how many whole ticks a value has, and how ticks convert to and from the type that you want for delays:
+A TimeMeter takes any ordered type that's a `Timestamp`. Only a type of your own can be made one, so convert a u32 or a Duration to an Int, or wrap it. A **tick** is the smallest amount that your timestamps count in, such as a frame of video. A **span** is a lateness or a delay, in the type that you want for those. Say how many whole ticks a timestamp has, and how ticks convert to and from spans:
 
 ```stet
 import local/disorder { Timestamp }
@@ -142,22 +178,23 @@ Your program's `stet prove` or release has to prove three rules, the last two fo
 - `ticks_in` undoes `span_of`.
 - Spans start at 0 and grow with the ticks.
 
-If it reports a claim in timestamp.stet, look for a missing limit, such as `frame < 25` here, or a type of span that's too small.
+If it reports a claim in timestamp.stet, look for a missing limit, such as `frame < 25` here, or a conversion that wraps or loses ticks.
+
+**`stet prove` doesn't report a type of span that's too small if the conversion panics,** since the rules only cover calls that return. A u32 timestamp whose `span_of` is `u16(ticks)` passes, and then panics when you add 70000 and then 0. So check for yourself that your spans can hold the greatest distance between two timestamps.
+
+### Resolutions and ticks
 
 **A resolution that isn't a whole number of your ticks gives exact delays, and saves no memory,** just as if you'd given none. So for frames of 40ms, choose 480ms or 520ms, and not 500ms.
-- A resolution is whole if `span_of` gives it back from its `ticks_in`. So `span_of` has to accept that many ticks, even if no two timestamps are so far apart. A float is also whole if, as printed, it's a multiple of one tick's span.
+- A resolution is whole if `span_of` gives it back from its `ticks_in`. It then stands for that many ticks. `new` calls `span_of` to find out, so that has to accept the resolution's ticks without a panic, even if no two timestamps are so far apart. A float is also whole if, as printed, it's a multiple of one tick's span.
 - Delays are then rounded up to a multiple of that many ticks. If `span_of` rounds, their spans can drift from the resolution's multiples: at 30 frames a second, a resolution of 66666us is two frames, and twice that reads 133333us.
 
-## What it measures
+### Units and floats
 
-- A **rising run** goes on until a key falls. A **falling run** is two or more keys, each less than the one before. Equal keys are never disorder.
-- An item's **displacement** is how many earlier items have a greater key. It's `:exactly(n)`, or `:at_least(n)` if one of those has left the window. **Inversions** are the sum of the displacements.
-- An item's **lateness** is how far it trails the greatest timestamp so far. It doesn't depend on the window.
-- An item's **own lateness** is how far it trails the greatest earlier timestamp from its source. `alone` and the split delay go by that.
-- The **delay** is for a buffer that holds each item until the greatest timestamp is that far past it, and turns away one that arrives further behind than that. It catches the items whose lateness is no more than the delay.
-- The **capacity** is for another kind of buffer, which releases its smallest key whenever it holds more than that many items. It catches the items whose displacement is no more than the capacity. It may be a lower bound too.
+A report's unit works for your own timestamps too, even if it isn't a whole number of their ticks.
 
-The settings describe the items that were seen, and later ones may be worse. If you're choosing a sort, a few long runs suit a merge sort that uses runs, and few inversions suit an insertion sort.
+**A span that's a float counts as the decimal that it prints as,** and those decimals are divided exactly, so 0.017 is 17 units of 0.001. That goes for an F64, an F32, and the float beneath a distinct type. Every other kind of span is exact. The rule has two limits:
+- An error that shows in print counts. `9.0 * 0.001` prints as 0.009000000000000001, which rounds up to 10 units of 0.001. So have `span_of` divide, as in `F64(ticks) / 1000.0`. Likewise, a unit of `1.0 / 3.0` is 0.3333333333333333, so a delay of 1 reads 4.
+- A float is only sure to print as you wrote it for up to 15 significant digits, or 6 for an F32.
 
 ## What it costs
 
@@ -185,6 +222,8 @@ These hold for a `TimeMeter<Int>`, a `TimeMeter<Moment>` and a `KeyMeter<Int>`, 
 - **The rows** of `by_source` have each source once, in the order given above, and all their figures are right. A resolution rounds needed and alone up, as it does the delays. The items add up to the feed's, and the losses to just what the feed's delay misses. The source that's called most ahead is the right one.
 - **Converting to a unit** rounds any lateness or delay rightly, whether up or to the nearest. The number is less than one unit away, and is never short if it's rounded up.
 - **A sorted stream,** with or without ties, has nothing out of order, no fall and no examples, and gets a delay and a capacity of 0.
+
+## What's only tested
 
 The proofs cover the values that calls return, and not the text of a report. These are only tested:
 - That real buffers catch as many items as the definitions say, by playing streams through them.

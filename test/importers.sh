@@ -97,4 +97,14 @@ fn main() {
 END
 check accepted "text and float keys"
 
+# Prints README.md's first block in a language.
+first_block() {
+  awk -v start='```'"$1" 'inside && $0 == "```" { exit } inside; $0 == start { inside = 1 }' \
+    "$package/README.md"
+}
+
+first_block stet >src/main.stet
+stet run src/main.stet >printed
+first_block text | diff - printed || { echo "README.md's example doesn't run as shown"; status=1; }
+
 exit $status
