@@ -306,7 +306,6 @@ pub fn rows_and_suggestion(
   meter = meter_with_sources(stream, resolution)
   (found, suggestion) = (meter.by_source(share), meter.suggest(share))
   spec plain = found.rows.map(row => spans.row_in_ticks(row))
-  prove meter.ticks_seen() == times_of(stream)
   prove findings.are_losses(plain, stream, suggestion.delay)
   prove every at, row in found.rows {
     row.name == plain[at].name and row.lost == plain[at].lost and row.items == plain[at].items

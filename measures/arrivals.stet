@@ -142,6 +142,8 @@ pub proof fn own_is_no_worse(stream: [Arrival]) {
   if stream.last() is some(item) {
     earlier = stream[..stream.size - 1]
     own_is_no_worse(earlier)
+
+    // Whichever item it trails in its source, it trails in the feed too.
     source_is_in_the_feed(earlier, item.source)
     prove lateness_of(times_from(earlier, item.source), item.time)
       <= lateness_of(times_of(earlier), item.time)
