@@ -108,8 +108,9 @@ fn section(title: Str, lines: [Text]) -> Text {
   "{title}:\n  {lines.join("\n  ")}"
 }
 
-fn join_sections(sections: [Text]) -> Text {
-  sections.filter(text => not text.is_empty()).join("\n")
+fn join_sections(take sections: List<Text>) -> Text {
+  sections.retain(text => not text.is_empty())
+  sections.join("\n")
 }
 
 fn profile_lines(profile: Profile) -> List<Text> {
