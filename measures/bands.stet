@@ -99,15 +99,20 @@ fn index_new_values(edit bands: List<Band>, counts: Counts, first_new: Size) -> 
   require first_new <= counts.distinct_values()
   claim if cover_all(old bands) { have_new_values(bands, old bands, values, first_new) }
 
+  // Finding all the bands first lets the pushes' waits for memory overlap.
+  found = List.filled_by(
+    counts.distinct_values() - first_new,
+    nth => find_band(bands, counts.at(first_new + nth).value),
+  )
+
   var fullest = 0
-  for position in first_new..counts.distinct_values() {
+  for nth, at in found {
     invariant if cover_all(old bands) {
-      have_new_values(bands, old bands, values[..position], first_new)
+      have_new_values(bands, old bands, values[..first_new + nth], first_new)
     }
 
-    at = find_band(bands, counts.at(position).value)
     bands[at].total += 1
-    bands[at].positions.push(u32(position))
+    bands[at].positions.push(u32(first_new + nth))
     if bands[at].positions.size > bands[fullest].positions.size { fullest = at }
   }
 
